@@ -1,0 +1,87 @@
+// Who is calling, and which tables they may reach. A statement takes each table from one of these
+// functions, so a handler can't write the store's data without a `Turn`.
+
+import error
+import json { Json }
+import keys
+import sql { Row }
+import server/auth
+import server/db { Tx }
+import server/http { SignedIn, Staff }
+import server/row
+import server/tables
+import server/verbs
+
+// ## Callers
+
+// The library knows a role by its position, and its `Staff` is our admin, who may do everything.
+pub type Role = counter | manager | loader | admin
+pub Role is Json
+pub Role is Row
+
+// The first migration adds this account.
+const admin_id: Str = "1"
+
+data TokenOwner is Row { id: Int, role: Role }
+
+// The admin's token is a setting. Every other is stored, as its hash.
+pub fn sign_in(request: http.SignInRequest, admin_token: keys.Key) -> auth.SignIn<Text> {
+  proof = auth.verify_key("ADMIN_TOKEN", request.bearer(), admin_token) catch e {
+    return auth.key_unavailable(e)
+  }
+
+  if proof is not none {
+    return auth.by_proof_lookup(proof, _ => :found(copy admin_id, Int(Role.admin)))
+  }
+
+  auth.by_hash(request.bearer(), hash => {
+    owner = Accounts.whole().find_by_token<TokenOwner>("token_hash", hash) else return :unknown
+    :found("{owner.id}", Int(owner.role))
+  })
+}
+
+fn require_role(caller: SignedIn<Text>, role: Role) {
+  if caller.role != Int(role) and caller.role != Int(Role.admin) { fail error.forbidden() }
+}
+
+// Someone who may load the store's data.
+pub check Loader {}
+
+pub Loader is verbs.Caller<Text> {
+  checks = ["loader"]
+  role = Int(Role.loader)
+
+  fn admit(take by: SignedIn<Text>, _given: (), edit _tx: verbs.NoDatabase) -> Loader {
+    require_role(by, :loader)
+    Loader {}
+  }
+}
+
+// Shows that a transaction holds the one lock that every load takes. Nothing that it reads from
+// then on can change before it commits.
+pub check Turn {}
+
+pub fn Loader.wait_for_turn(self, edit tx: Tx) -> Turn {
+  _ = row.required(tx.one<Int>("select id from {LoadLock.rows()} for update"))
+  Turn {}
+}
+
+// ## Tables
+
+pub type Writable<T> = sql.Writable<T, sql.Everyone>
+
+type LoadLock {}
+LoadLock is tables.Shared { name = "load_lock" }
+
+pub type Accounts {}
+
+Accounts is tables.OfMember {
+  name = "account"
+  member_column = "id"
+}
+
+pub fn accounts(admin: Staff<Text>) -> Writable<Accounts> { Accounts.whole().for_staff(admin) }
+
+pub type PartTypes {}
+PartTypes is tables.Shared { name = "part_type" }
+pub fn Turn.part_types(self) -> Writable<PartTypes> { PartTypes.rows() }

@@ -1,0 +1,23 @@
+// The types and checks that several kinds of request share.
+import error
+
+// One of the store's own identifiers, such as a SKU or a receipt's id. They're compared exactly,
+// so the padding of a fixed-width export is refused, and can't make two parts out of one.
+pub type Code = Text
+  where 1 <= it.size <= 100 and it == it.trim(),
+    "must have 1 to 100 bytes, with no space at either end"
+
+pub type Name = Text where 1 <= it.char_count() <= 200
+
+// Refuses a list that has the same key twice, since there's no telling which item was meant.
+pub fn refuse_repeats<K: Key + Copy>(list_name: Str, keys: [K]) {
+  var seen = Set<K>()
+  for index, key in keys {
+    if seen.has(key) {
+      repeated = error.bad_request("repeats an earlier item", code: "repeated")
+      fail error.with_field(repeated, "{list_name}[{index}]")
+    }
+
+    seen.add(key)
+  }
+}
