@@ -85,3 +85,11 @@ pub fn accounts(admin: Staff<Text>) -> Writable<Accounts> { Accounts.whole().for
 pub type PartTypes {}
 PartTypes is tables.Shared { name = "part_type" }
 pub fn Turn.part_types(self) -> Writable<PartTypes> { PartTypes.rows() }
+
+pub type Parts {}
+Parts is tables.Shared { name = "part" }
+pub fn Turn.parts(self) -> Writable<Parts> { Parts.rows() }
+
+pub type Fitments {}
+Fitments is tables.Shared { name = "fitment" }
+pub fn Turn.fitments(self) -> Writable<Fitments> { Fitments.rows() }

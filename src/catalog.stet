@@ -4,12 +4,14 @@ import sql { Row }
 import server/db { Tx }
 import server/http
 import server/verbs { Verbs }
-import ./access { Loader }
+import ./access { Loader, Turn }
 import ./inputs { Code, Name }
 
 // Every load is keyed by the store's own codes, so it's safe to repeat without an idempotency key.
 pub fn add_routes(edit router: http.Router<Text>) {
   router.change("POST /part-types", load_part_types, key: :ignored)
+  router.change("POST /parts", load_parts, key: :ignored)
+  router.change("POST /fitments", load_fitments, key: :ignored)
 }
 
 data Saved is Json { saved: Int }
@@ -26,4 +28,48 @@ fn load_part_types(loader: Loader, edit tx: Tx, batch: PartTypeBatch) -> Saved {
     "(code) do update set name = excluded.name",
   )
   Saved { saved: batch.part_types.size }
+}
+
+// A universal part, such as a hose clamp, fits every vehicle without being in the fitment table.
+data Part is Json, Row { sku: Code, part_type: Code, name: Name, is_universal: Bool = false }
+data PartBatch is Json { parts: List<Part> }
+
+fn load_parts(loader: Loader, edit tx: Tx, batch: PartBatch) -> Saved {
+  inputs.refuse_repeats("parts", batch.parts.map(part => part.sku))
+  turn = loader.wait_for_turn(edit tx)
+  types: List<Text> = batch.parts.map(part => part.part_type)
+  loaded = tx.all<Text>("select code from {turn.part_types()} where code = any({types})")
+  inputs.refuse_unknown("parts", "part_type", types, Set.of(loaded))
+
+  _ = tx.insert_all(turn.parts(), batch.parts, """
+    (sku) do update
+    set part_type = excluded.part_type, name = excluded.name, is_universal = excluded.is_universal
+    """)
+  Saved { saved: batch.parts.size }
+}
+
+// Returns those of `skus` that are in the catalog.
+pub fn loaded_skus(turn: Turn, edit tx: Tx, skus: [Text]) -> Set<Text> {
+  Set.of(tx.all<Text>("select sku from {turn.parts()} where sku = any({skus})"))
+}
+
+// With `fits` false, it withdraws a fitment that was loaded before.
+data Fitment is Json { sku: Code, vehicle: Code, fits: Bool = true }
+Fitment is Row { skip fits }
+data FitmentBatch is Json { fitments: List<Fitment> }
+
+fn load_fitments(loader: Loader, edit tx: Tx, batch: FitmentBatch) -> Saved {
+  inputs.refuse_repeats("fitments", batch.fitments.map(fitment => (fitment.sku, fitment.vehicle)))
+  turn = loader.wait_for_turn(edit tx)
+  skus: List<Text> = batch.fitments.map(fitment => fitment.sku)
+  inputs.refuse_unknown("fitments", "sku", skus, loaded_skus(turn, edit tx, skus))
+
+  _ = tx.insert_all(turn.fitments(), batch.fitments.filter(fitment => fitment.fits), "do nothing")
+  withdrawn = batch.fitments.filter(fitment => not fitment.fits)
+  tx.execute("""
+    delete from {turn.fitments()} where (vehicle, sku) in (select * from unnest(
+      {withdrawn.map(fitment => fitment.vehicle)}::text[],
+      {withdrawn.map(fitment => fitment.sku)}::text[]))
+    """)
+  Saved { saved: batch.fitments.size }
 }

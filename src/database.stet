@@ -31,5 +31,20 @@ pub Migrations is db.Schema {
       "create_part_type",
       "create table part_type (code text primary key, name text not null)",
     ),
+    db.step(
+      "create_part",
+      """
+        create table part (
+          sku text primary key,
+          part_type text not null references part_type,
+          name text not null,
+          is_universal boolean not null);
+        create index universal_parts on part (part_type) where is_universal;
+        create table fitment (
+          vehicle text not null,
+          sku text not null references part,
+          primary key (vehicle, sku))
+        """,
+    ),
   ]
 }

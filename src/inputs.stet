@@ -21,3 +21,15 @@ pub fn refuse_repeats<K: Key + Copy>(list_name: Str, keys: [K]) {
     seen.add(key)
   }
 }
+
+// The error for a field that names something that the service doesn't have.
+pub fn not_loaded(field: Str) -> error.Error {
+  error.with_field(error.new(422, "hasn't been loaded", code: "not_loaded"), field)
+}
+
+// Refuses a list if the `field` of one of its items, which are `codes`, isn't among `loaded`.
+pub fn refuse_unknown(list_name: Str, field: Str, codes: [Text], loaded: Set<Text>) {
+  if codes.find_where(code => not loaded.has(code)) is some(index) {
+    fail not_loaded("{list_name}[{index}].{field}")
+  }
+}

@@ -1,0 +1,54 @@
+import keys
+import server/scenarios
+import ./shop { load, post, refusal, stored, with_catalog, with_server }
+
+with scenarios
+with Keys, keys.KeyChecks = shop.test_keys()
+
+test "a part type that's sent again is renamed, but not within one batch" {
+  with_server(() => {
+    pump = shop.PartType { code: "pump", name: "Pump" }
+    renamed = shop.PartType { code: "pump", name: "Water pump" }
+    expect post("part_types", [pump]).int_at("saved") == 1
+    expect post("part_types", [renamed]).int_at("saved") == 1
+    expect refusal(post("part_types", [renamed, pump])) == "400 repeated part_types[1]"
+    expect stored("select name from part_type") == "Water pump"
+  })
+}
+
+test "a code that's empty, padded, too long or has a NUL is refused" {
+  with_server(() => {
+    codes: List<Text> = ["", "pump ", "x".repeat(101), "a\u{0}b"]
+    for code in codes {
+      expect post("part_types", [shop.PartType { code, name: "Pump" }]).status() == 400
+    }
+  })
+}
+
+test "a part that's sent again is replaced" {
+  with_catalog(() => {
+    load("parts", [shop.Part { sku: "pump-1", part_type: "hose", name: "New", is_universal: true }])
+    expect stored("select sku, part_type, name from part where is_universal") == "pump-1 hose New"
+  })
+}
+
+test "a batch that names an unknown type or part saves nothing" {
+  with_catalog(() => {
+    parts = [shop.Part { sku: "a", part_type: "pump" }, shop.Part { sku: "b", part_type: "wing" }]
+    expect refusal(post("parts", parts)) == "422 not_loaded parts[1].part_type"
+    fitments = [shop.Fitment { sku: "a", vehicle: "civic" }]
+    expect refusal(post("fitments", fitments)) == "422 not_loaded fitments[0].sku"
+  })
+}
+
+test "fitments can be added, repeated and withdrawn" {
+  with_catalog(() => {
+    load("fitments", [
+      shop.Fitment { sku: "pump-1", vehicle: "accord" },
+      shop.Fitment { sku: "pump-2", vehicle: "f150" },
+      shop.Fitment { sku: "pump-1", vehicle: "civic", fits: false },
+    ])
+    expect stored("select sku, vehicle from fitment where sku like 'pump%' order by sku")
+      == "pump-1 accord, pump-2 f150"
+  })
+}

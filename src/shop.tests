@@ -1,0 +1,75 @@
+// Helpers that run the real server beside an empty database, on a simulated network and clock.
+import json { Json }
+import keys { FakeKeys }
+import sql
+import server/db { Schema }
+import server/scenarios { Reply, TestClient, as_user }
+import server/test_db
+import ./access { Role }
+import ./database
+import ./main
+
+const admin_token: Str = "the admin's token for tests"
+
+// The test database accepts any client, so its password is empty.
+pub fn test_keys() -> FakeKeys {
+  FakeKeys.with_keys([("DATABASE_URL", "".bytes), ("ADMIN_TOKEN", admin_token.bytes)])
+}
+
+pub fn with_server(scene: fn()) { test_db.run(main.main, database.Migrations.steps, scene) }
+
+fn with_token(name: Str, token: Str) -> TestClient {
+  as_user(name).with_header("authorization", "Bearer {token}")
+}
+
+pub fn admin() -> TestClient { with_token("admin", admin_token) }
+
+pub fn hire(role: Role) -> TestClient {
+  body = json.object().put("name", role.name).put("role", role).finish()
+  id = admin().post("/accounts", body).int_at("id")
+  with_token(role.name, admin().post("/accounts/{id}/token", "").text_at("token"))
+}
+
+// Posts a batch, such as "part_types", to its route.
+pub fn post<T: Json>(list_name: Str, items: [T]) -> Reply {
+  admin().post("/{list_name.replace("_", "-")}", json.object().put(list_name, items).finish())
+}
+
+pub fn load<T: Json>(list_name: Str, items: [T]) { expect post(list_name, items).status() == 200 }
+
+// The status, the code and the field of an error.
+pub fn refusal(reply: Reply) -> Text {
+  "{reply.status()} {reply.text_at("code")} {reply.text_at("field")}"
+}
+
+// The result of a query, with spaces between its columns and commas between its rows.
+pub fn stored(query: Sql) -> Text {
+  test_db.rows(query).map(row => row.map(cell => copy (cell else "null")).join(" ")).join(", ")
+}
+
+// ## The catalog
+
+pub data PartType is Json { code: Text, name: Text }
+
+pub data Part is Json {
+  sku: Text,
+  part_type: Text,
+  name: Text = "A part",
+  is_universal: Bool = false,
+}
+
+pub data Fitment is Json { sku: Text, vehicle: Text, fits: Bool = true }
+
+// Each type has a part such as "pump-1", which fits a civic, and "pump-2", which fits an f150.
+pub fn with_catalog(scene: fn()) {
+  types = ["pump", "gasket", "coolant", "belt", "hose", "wiper", "towel"]
+  with_server(() => {
+    load("part_types", types.map(code => PartType { code, name: code.upper_ascii() }))
+    for (number, vehicle) in [(1, "civic"), (2, "f150")] {
+      load("parts", types.map(code => Part { sku: "{code}-{number}", part_type: code }))
+      load("fitments", types.map(code => Fitment { sku: "{code}-{number}", vehicle }))
+    }
+
+    scene()
+  })
+}
