@@ -93,3 +93,11 @@ pub fn Turn.parts(self) -> Writable<Parts> { Parts.rows() }
 pub type Fitments {}
 Fitments is tables.Shared { name = "fitment" }
 pub fn Turn.fitments(self) -> Writable<Fitments> { Fitments.rows() }
+
+pub type Receipts {}
+Receipts is tables.Shared { name = "receipt" }
+pub fn Turn.receipts(self) -> Writable<Receipts> { Receipts.rows() }
+
+pub type ReceiptLines {}
+ReceiptLines is tables.Shared { name = "receipt_line" }
+pub fn Turn.receipt_lines(self) -> Writable<ReceiptLines> { ReceiptLines.rows() }

@@ -46,5 +46,23 @@ pub Migrations is db.Schema {
           primary key (vehicle, sku))
         """,
     ),
+    db.step(
+      "create_receipt",
+      """
+        create table receipt (
+          id text primary key,
+          branch text not null,
+          customer text,
+          vehicle text,
+          sold_at timestamptz not null);
+        create index receipts_by_customer on receipt (customer, sold_at);
+        create table receipt_line (
+          receipt_id text not null references receipt,
+          sku text not null references part,
+          quantity bigint not null check (quantity > 0),
+          primary key (receipt_id, sku));
+        create index receipt_lines_by_sku on receipt_line (sku)
+        """,
+    ),
   ]
 }

@@ -12,12 +12,17 @@ import ./access { Role }
 import ./accounts
 import ./catalog
 import ./database
+import ./receipts
 
 const load_limits = http.Options { max_body: 1 << 20, time_limit: 10m, cpu: 2s }
 
 fn add_routes(edit router: http.Router<Text>) {
   accounts.add_routes(edit router)
-  router.with(load_limits, loads => { catalog.add_routes(edit loads) })
+  router.with(load_limits, loads => {
+    catalog.add_routes(edit loads)
+    receipts.add_routes(edit loads)
+  })
+
   router.health("/healthz", () => true)
 }
 

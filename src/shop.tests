@@ -73,3 +73,25 @@ pub fn with_catalog(scene: fn()) {
     scene()
   })
 }
+
+// ## Sales
+
+pub data Line is Json { sku: Text, quantity: Int }
+
+pub data Receipt is Json {
+  id: Text,
+  branch: Text = "north",
+  customer: Text?,
+  vehicle: Text?,
+  sold_at: Moment,
+  lines: List<Line>,
+}
+
+// One line for each word, as in "pump-1 gasket-1".
+pub fn lines(skus: Str) -> List<Line> { skus.words().map(sku => Line { sku, quantity: 1 }) }
+
+// A sale for a civic, `after` the start of 2027-01-01.
+pub fn receipt(id: Str, customer: Str, after: Duration, skus: Str) -> Receipt {
+  sold_at = Moment.from_seconds(1_798_761_600) + after
+  Receipt { id, customer, vehicle: "civic", sold_at, lines: lines(skus) }
+}
