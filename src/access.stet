@@ -101,3 +101,7 @@ pub fn Turn.receipts(self) -> Writable<Receipts> { Receipts.rows() }
 pub type ReceiptLines {}
 ReceiptLines is tables.Shared { name = "receipt_line" }
 pub fn Turn.receipt_lines(self) -> Writable<ReceiptLines> { ReceiptLines.rows() }
+
+pub type ReturnLines {}
+ReturnLines is tables.Shared { name = "return_line" }
+pub fn Turn.return_lines(self) -> Writable<ReturnLines> { ReturnLines.rows() }

@@ -64,5 +64,19 @@ pub Migrations is db.Schema {
         create index receipt_lines_by_sku on receipt_line (sku)
         """,
     ),
+    db.step(
+      "create_return_line",
+      """
+        alter table receipt_line add returned bigint not null default 0,
+          add constraint only_sold_parts_return check (returned between 0 and quantity);
+        create table return_line (
+          return_id text not null,
+          receipt_id text not null,
+          sku text not null,
+          quantity bigint not null check (quantity > 0),
+          primary key (return_id, sku),
+          foreign key (receipt_id, sku) references receipt_line)
+        """,
+    ),
   ]
 }

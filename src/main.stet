@@ -13,6 +13,7 @@ import ./accounts
 import ./catalog
 import ./database
 import ./receipts
+import ./returns
 
 const load_limits = http.Options { max_body: 1 << 20, time_limit: 10m, cpu: 2s }
 
@@ -21,6 +22,7 @@ fn add_routes(edit router: http.Router<Text>) {
   router.with(load_limits, loads => {
     catalog.add_routes(edit loads)
     receipts.add_routes(edit loads)
+    returns.add_routes(edit loads)
   })
 
   router.health("/healthz", () => true)

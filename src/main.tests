@@ -18,7 +18,7 @@ test "only an admin hands out tokens, and a new token ends the last one" {
 test "counter staff, managers and strangers can't load anything" {
   with_server(() => {
     (counter, manager) = (hire(:counter), hire(:manager))
-    for path in ["/part-types", "/parts", "/fitments", "/receipts"] {
+    for path in ["/part-types", "/parts", "/fitments", "/receipts", "/returns"] {
       expect anonymous().post(path, `{}`).status() == 401
       expect counter.post(path, `{}`).status() == 403
       expect manager.post(path, `{}`).status() == 403

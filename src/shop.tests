@@ -95,3 +95,9 @@ pub fn receipt(id: Str, customer: Str, after: Duration, skus: Str) -> Receipt {
   sold_at = Moment.from_seconds(1_798_761_600) + after
   Receipt { id, customer, vehicle: "civic", sold_at, lines: lines(skus) }
 }
+
+pub data Return is Json { id: Text, receipt: Text, lines: List<Line> }
+
+pub fn give_back(id: Str, receipt_id: Str, skus: Str) -> Return {
+  Return { id, receipt: receipt_id, lines: lines(skus) }
+}
