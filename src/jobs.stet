@@ -1,0 +1,126 @@
+// The rules that group sales into repair jobs, and say what a job consists of.
+
+// A job takes in sales for this long after its first. Counting from the first, and not the latest,
+// keeps a garage that buys every day from having one endless job.
+pub const window = 72h
+
+// Someone who pays again within this time never really left.
+const same_trip = 30m
+
+pub data Line { part_type: Text, bought: Int, returned: Int }
+
+pub fn Line.is_kept(self) -> Bool { @returned < @bought }
+
+// A receipt, with its returns and the types of its parts.
+pub data Sale {
+  id: Text,
+  branch: Text,
+  customer: Text?,
+  vehicle: Text?,
+  sold_at: Moment,
+  lines: List<Line>,
+}
+
+pub type Job { pub readonly sales: List<Sale>, pub readonly vehicle: Text? } where sales.size > 0
+  // A job never mixes two customers or two vehicles. Two walk-ins may be different people.
+  claim every sale in @sales { sale.customer == @sales[0].customer }
+  claim every sale in @sales { sale.vehicle is none or sale.vehicle == @vehicle }
+  claim @sales[0].customer is not none or @sales.size == 1
+  claim every sale in @sales { 0s <= sale.sold_at - @sales[0].sold_at <= 72h }
+
+pub fn Job.new(take first: Sale) -> Job { Job { vehicle: first.vehicle, sales: [first] } }
+
+// A job goes by the id of its first receipt.
+pub fn Job.id(self) -> Str { @sales[0].id }
+pub fn Job.started_at(self) -> Moment { @sales[0].sold_at }
+
+pub fn Job.accepts(self, customer: Text?, vehicle: Text?, at: Moment) -> Bool {
+  customer is not none
+    and customer == @sales[0].customer
+    and (vehicle is none or @vehicle is none or vehicle == @vehicle)
+    and 0s <= at - @started_at() <= window
+}
+
+pub fn Job.add(edit self, take sale: Sale) {
+  require @accepts(sale.customer, sale.vehicle, sale.sold_at)
+  claim @sales == old @sales + [old sale]
+
+  if @vehicle is none { @vehicle = sale.vehicle }
+  @sales.push(sale)
+}
+
+// Finds the job that a purchase continues, among one customer's jobs in the order that they
+// started. If the purchase or the job names no vehicle, they're only matched when no other job is
+// open.
+pub fn find_open(jobs: [Job], customer: Text?, vehicle: Text?, at: Moment) -> Size? {
+  claim if result is some(index) {
+    index < jobs.size and jobs[index].accepts(customer, vehicle, at)
+  }
+
+  last_closed = jobs.find_last_where(job => at - job.started_at() > window) else -1
+  open_count = jobs.size - last_closed - 1
+  for index in last_closed + 1..jobs.size {
+    job = jobs[index]
+    if job.accepts(customer, vehicle, at) and (open_count == 1 or job.vehicle == vehicle) {
+      return index
+    }
+  }
+
+  none
+}
+
+// Puts a customer's next sale in one of their jobs, or in a new one. A sale that was returned in
+// full is left out, so that it can't start a job or be a first trip.
+pub fn place(edit jobs: List<Job>, sale: Sale) {
+  claim if sale.lines.all(line => line.returned >= line.bought) {
+    jobs == old jobs
+  } else {
+    jobs.sum(job => job.sales.size) == (old jobs).sum(job => job.sales.size) + 1
+  }
+
+  if not sale.lines.any(line => line.is_kept()) { return }
+  match find_open(jobs, sale.customer, sale.vehicle, sale.sold_at) {
+    some(index) => jobs[index].add(sale)
+    none => jobs.push(Job.new(sale))
+  }
+}
+
+// The part types of which the customer kept at least one unit.
+pub fn Job.kept_types(self) -> Set<Text> {
+  claim every part_type: Text {
+    result.has(part_type) == any sale in @sales {
+      any line in sale.lines { line.part_type == part_type and line.bought > line.returned }
+    }
+  }
+
+  var kept = Set<Text>()
+  for sale in @sales {
+    for line in sale.lines {
+      if line.is_kept() { kept.add(line.part_type) }
+    }
+  }
+
+  kept
+}
+
+// Each part type that counts in this job, with the trip on which it was first bought, from 1. A
+// part that was exchanged for another of its type has the earlier trip, since nobody forgot it.
+pub fn Job.trips_by_type(self) -> Map<Text, Int> {
+  claim every part_type: Text { result.has(part_type) == @kept_types().has(part_type) }
+
+  var trips = Map<Text, Int>(), trip = 1
+  for index, sale in @sales {
+    invariant every earlier in @sales[..index] {
+      every line in earlier.lines { trips.has(line.part_type) }
+    }
+
+    if index > 0 and sale.sold_at - @sales[index - 1].sold_at > same_trip { trip += 1 }
+    for line in sale.lines {
+      if not trips.has(line.part_type) { trips[line.part_type] = trip }
+    }
+  }
+
+  kept = @kept_types()
+  trips.retain((part_type, _) => kept.has(part_type))
+  trips
+}
