@@ -44,6 +44,19 @@ fn require_role(caller: SignedIn<Text>, role: Role) {
   if caller.role != Int(role) and caller.role != Int(Role.admin) { fail error.forbidden() }
 }
 
+// Someone who may see jobs and reports.
+pub check Manager {}
+
+pub Manager is verbs.Caller<Text> {
+  checks = ["manager"]
+  role = Int(Role.manager)
+
+  fn admit(take by: SignedIn<Text>, _given: (), edit _tx: verbs.NoDatabase) -> Manager {
+    require_role(by, :manager)
+    Manager {}
+  }
+}
+
 // Someone who may load the store's data.
 pub check Loader {}
 
@@ -88,6 +101,7 @@ pub fn Turn.part_types(self) -> Writable<PartTypes> { PartTypes.rows() }
 
 pub type Parts {}
 Parts is tables.Shared { name = "part" }
+pub fn parts() -> sql.Rows<Parts> { Parts.rows().read_only() }
 pub fn Turn.parts(self) -> Writable<Parts> { Parts.rows() }
 
 pub type Fitments {}
@@ -96,12 +110,29 @@ pub fn Turn.fitments(self) -> Writable<Fitments> { Fitments.rows() }
 
 pub type Receipts {}
 Receipts is tables.Shared { name = "receipt" }
+pub fn receipts() -> sql.Rows<Receipts> { Receipts.rows().read_only() }
 pub fn Turn.receipts(self) -> Writable<Receipts> { Receipts.rows() }
 
 pub type ReceiptLines {}
 ReceiptLines is tables.Shared { name = "receipt_line" }
+pub fn receipt_lines() -> sql.Rows<ReceiptLines> { ReceiptLines.rows().read_only() }
 pub fn Turn.receipt_lines(self) -> Writable<ReceiptLines> { ReceiptLines.rows() }
 
 pub type ReturnLines {}
 ReturnLines is tables.Shared { name = "return_line" }
 pub fn Turn.return_lines(self) -> Writable<ReturnLines> { ReturnLines.rows() }
+
+pub type Jobs {}
+Jobs is tables.Shared { name = "job" }
+pub fn jobs() -> sql.Rows<Jobs> { Jobs.rows().read_only() }
+pub fn Turn.jobs(self) -> Writable<Jobs> { Jobs.rows() }
+
+pub type JobReceipts {}
+JobReceipts is tables.Shared { name = "job_receipt" }
+pub fn job_receipts() -> sql.Rows<JobReceipts> { JobReceipts.rows().read_only() }
+pub fn Turn.job_receipts(self) -> Writable<JobReceipts> { JobReceipts.rows() }
+
+pub type JobParts {}
+JobParts is tables.Shared { name = "job_part" }
+pub fn job_parts() -> sql.Rows<JobParts> { JobParts.rows().read_only() }
+pub fn Turn.job_parts(self) -> Writable<JobParts> { JobParts.rows() }

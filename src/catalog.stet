@@ -6,6 +6,7 @@ import server/http
 import server/verbs { Verbs }
 import ./access { Loader, Turn }
 import ./inputs { Code, Name }
+import ./learning
 
 // Every load is keyed by the store's own codes, so it's safe to repeat without an idempotency key.
 pub fn add_routes(edit router: http.Router<Text>) {
@@ -41,11 +42,26 @@ fn load_parts(loader: Loader, edit tx: Tx, batch: PartBatch) -> Saved {
   loaded = tx.all<Text>("select code from {turn.part_types()} where code = any({types})")
   inputs.refuse_unknown("parts", "part_type", types, Set.of(loaded))
 
+  affected = receipts_with_retyped_parts(edit tx, batch.parts)
   _ = tx.insert_all(turn.parts(), batch.parts, """
     (sku) do update
     set part_type = excluded.part_type, name = excluded.name, is_universal = excluded.is_universal
     """)
+  for receipt_ids in affected.chunks(1000) { learning.relearn(turn, edit tx, receipt_ids) }
   Saved { saved: batch.parts.size }
+}
+
+// The ids of the receipts that sold a part whose type is about to change.
+fn receipts_with_retyped_parts(edit tx: Tx, parts: [Part]) -> List<Text> {
+  tx.all<Text>("""
+    select id from {access.receipts()} where id in (
+      select receipt_line.receipt_id
+      from unnest({parts.map(part => part.sku)}::text[], {parts.map(part => part.part_type)}::text[])
+        sent (sku, part_type)
+      join {access.parts()} on part.sku = sent.sku and part.part_type <> sent.part_type
+      join {access.receipt_lines()} on receipt_line.sku = part.sku)
+    order by customer, sold_at
+    """)
 }
 
 // Returns those of `skus` that are in the catalog.

@@ -78,5 +78,24 @@ pub Migrations is db.Schema {
           foreign key (receipt_id, sku) references receipt_line)
         """,
     ),
+    db.step(
+      "create_job",
+      """
+        create table job (
+          id text primary key references receipt,
+          branch text not null,
+          vehicle text,
+          started_at timestamptz not null);
+        create table job_receipt (
+          receipt_id text primary key references receipt,
+          job_id text not null references job on delete cascade);
+        create index receipts_by_job on job_receipt (job_id);
+        create table job_part (
+          job_id text not null references job on delete cascade,
+          part_type text not null references part_type,
+          trip bigint not null check (trip >= 1),
+          constraint once_in_each_job primary key (job_id, part_type))
+        """,
+    ),
   ]
 }

@@ -25,3 +25,13 @@ test "counter staff, managers and strangers can't load anything" {
     }
   })
 }
+
+test "only managers and admins see jobs and reports" {
+  shop.with_catalog(() => {
+    shop.load("receipts", [shop.receipt("a", "ann", 9h, "pump-1")])
+    callers = [anonymous(), hire(:counter), hire(:loader), hire(:manager), admin()]
+    for path in ["/job?receipt=a"] {
+      expect callers.map(caller => caller.get(path).status()) == [401, 403, 403, 200, 200]
+    }
+  })
+}

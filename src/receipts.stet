@@ -8,6 +8,7 @@ import ./access { Loader, Turn }
 import ./catalog
 import ./documents { Lines, Loaded, SavedLines }
 import ./inputs { Code }
+import ./learning
 
 pub fn add_routes(edit router: http.Router<Text>) {
   router.change("POST /receipts", load_receipts, key: :ignored)
@@ -49,6 +50,7 @@ fn load_receipts(loader: Loader, edit tx: Tx, batch: Batch) -> Loaded {
   added = not_yet_saved(turn, edit tx, batch.receipts)
   _ = tx.insert_all(turn.receipts(), added.map(receipt => receipt.header()))
   _ = tx.insert_all(turn.receipt_lines(), added.flat_map(receipt => receipt.line_rows()))
+  learning.relearn(turn, edit tx, added.map(receipt => receipt.id))
   Loaded { added: added.size, already_loaded: batch.receipts.size - added.size }
 }
 

@@ -9,6 +9,7 @@ import server/verbs { Verbs }
 import ./access { Loader, Turn }
 import ./documents { Lines, Loaded, SavedLines }
 import ./inputs { Code }
+import ./learning
 
 pub fn add_routes(edit router: http.Router<Text>) {
   router.change("POST /returns", load_returns, key: :ignored)
@@ -53,6 +54,7 @@ fn load_returns(loader: Loader, edit tx: Tx, batch: Batch) -> Loaded {
     sold.values(),
     "(receipt_id, sku) do update set returned = excluded.returned",
   )
+  learning.relearn(turn, edit tx, added.map(line => line.receipt_id))
   Loaded { added: batch.returns.size - saved.size, already_loaded: saved.size }
 }
 

@@ -1,0 +1,60 @@
+import keys
+import server/scenarios
+import ./shop { admin, give_back, load, receipt, with_catalog }
+
+with scenarios
+with Keys, keys.KeyChecks = shop.test_keys()
+
+// The receipts and the parts of a receipt's job, as in "a b pump:1 gasket:2".
+fn job_of(receipt_id: Str) -> Text {
+  job = admin().get("/job?receipt={receipt_id}")
+  receipts = List.filled_by(job.int_at("receipts.size"), i => job.text_at("receipts.{i}"))
+  parts = List.filled_by(job.int_at("parts.size"), i => {
+    "{job.text_at("parts.{i}.part_type")}:{job.int_at("parts.{i}.trip")}"
+  })
+
+  (receipts + parts).join(" ")
+}
+
+test "an afternoon's gasket joins the morning's pump, even if it's loaded first" {
+  with_catalog(() => {
+    load("receipts", [receipt("b", "ann", 15h, "gasket-1"), receipt("c", "bo", 15h, "gasket-1")])
+    load("receipts", [receipt("a", "ann", 9h, "pump-1")])
+    expect job_of("b") == "a b pump:1 gasket:2"
+    expect job_of("c") == "c gasket:1"
+  })
+}
+
+test "a late receipt moves the start of later jobs, and returning it moves them back" {
+  with_catalog(() => {
+    load("receipts", [
+      receipt("b", "ann", 50h, "pump-1"),
+      receipt("c", "ann", 100h, "gasket-1"),
+      receipt("d", "ann", 150h, "hose-1"),
+    ])
+    load("receipts", [receipt("a", "ann", 0s, "belt-1")])
+    expect job_of("b") == "a b belt:1 pump:2" and job_of("d") == "c d gasket:1 hose:2"
+
+    load("returns", [give_back("r", "a", "belt-1")])
+    expect job_of("b") == "b c pump:1 gasket:2" and job_of("d") == "d hose:1"
+    expect admin().get("/job?receipt=a").status() == 404
+  })
+}
+
+test "a part stays in its job until its last unit is returned" {
+  with_catalog(() => {
+    load("receipts", [receipt("a", "ann", 9h, "pump-1 hose-1 hose-1")])
+    load("returns", [give_back("r", "a", "hose-1")])
+    expect job_of("a") == "a hose:1 pump:1"
+    load("returns", [give_back("s", "a", "hose-1")])
+    expect job_of("a") == "a pump:1"
+  })
+}
+
+test "correcting a part's type corrects the jobs that it was sold for" {
+  with_catalog(() => {
+    load("receipts", [receipt("a", "ann", 9h, "pump-1 hose-1")])
+    load("parts", [shop.Part { sku: "hose-1", part_type: "belt" }])
+    expect job_of("a") == "a belt:1 pump:1"
+  })
+}
