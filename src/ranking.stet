@@ -1,0 +1,136 @@
+// The rules that turn counts of jobs into a few reminders. The "trigger" is a part type in the
+// basket, and the "companion" is one that might be suggested because of it.
+import json { Json }
+import sql { Row }
+
+const max_reminders = 3
+
+// A job in which the customer came back for the companion weighs as much as this many others.
+pub const comeback_weight = 3
+
+// Fewer shared jobs than this are anecdotes.
+pub const min_together = 5
+
+// A lower score isn't worth the counter's time.
+pub const min_score = 100
+
+// Four of these can be multiplied in an i128.
+pub type Count = Int where 0 <= it < 1 << 31
+
+pub data Evidence is Json, Row {
+  all_jobs: Count,
+  trigger_jobs: Count,
+  companion_jobs: Count,
+  together: Count,
+  came_back: Count,  // Those of `together` in which the companion was bought on a later trip.
+}
+  where came_back <= together
+    and together <= companion_jobs
+    and together <= trigger_jobs
+    and trigger_jobs > 0
+    and trigger_jobs + companion_jobs - together <= all_jobs
+
+// Weighted jobs with the companion, for each thousand jobs with the trigger.
+pub fn Evidence.score(self) -> Int {
+  (@together - @came_back + @came_back * comeback_weight) * 1000 / @trigger_jobs
+}
+
+// Whether the companion is at least twice as common in jobs with the trigger as in those without.
+fn Evidence.is_strong(self) -> Bool {
+  @together * (@all_jobs - @trigger_jobs) >= 2 * (@companion_jobs - @together) * @trigger_jobs
+}
+
+// Whether the pair is at least four standard deviations more common than independent types would
+// be, which is a chi-squared of 16. The bar is high because a store has many thousands of pairs.
+fn Evidence.is_significant(self) -> Bool {
+  excess: i128 = @together * @all_jobs - @trigger_jobs * @companion_jobs
+  trigger_spread: i128 = @trigger_jobs * (@all_jobs - @trigger_jobs)
+  companion_spread: i128 = @companion_jobs * (@all_jobs - @companion_jobs)
+  least_square = (16 * trigger_spread * companion_spread + @all_jobs - 1) / @all_jobs  // rounded up
+  excess > 0 and excess * excess >= least_square
+}
+
+// Comebacks have no say here, so that they can't make a coincidence look like a link.
+pub fn Evidence.is_beyond_chance(self) -> Bool {
+  // A companion is never linked if it sells as well without the trigger, or is in most other jobs.
+  claim if result { @together * @all_jobs > @companion_jobs * @trigger_jobs }
+  claim if result {
+    2 * (@companion_jobs - @together) <= @all_jobs - @trigger_jobs
+  }
+
+  @together >= min_together and @is_strong() and @is_significant()
+}
+
+// With a thousand jobs or fewer for the trigger, a single comeback shows in the score.
+pub proof fn comebacks_raise_the_score(usual: Evidence, forgotten: Evidence) {
+  require usual.together == forgotten.together and usual.trigger_jobs == forgotten.trigger_jobs
+  require usual.came_back < forgotten.came_back
+
+  claim usual.score() <= forgotten.score()
+  claim if usual.trigger_jobs <= 1000 { usual.score() < forgotten.score() }
+}
+
+pub data Candidate is Row { trigger: Text, companion: Text, evidence: Evidence }
+
+fn Candidate.is_eligible(self, basket: Set<Text>, fitting: Set<Text>) -> Bool {
+  fitting.has(@companion)
+    and not basket.has(@companion)
+    and @evidence.is_beyond_chance()
+    and @evidence.score() >= min_score
+}
+
+// Picks the reminders, best first. `basket` has the types being bought, and `fitting` has the types
+// of which some part fits the vehicle.
+pub fn choose(candidates: [Candidate], basket: Set<Text>, fitting: Set<Text>) -> List<Candidate> {
+  claim result.size <= 3
+  claim every chosen in result {
+    fitting.has(chosen.companion) and not basket.has(chosen.companion)
+  }
+
+  claim every chosen in result {
+    candidates.has(chosen) and chosen.evidence.is_beyond_chance()
+  }
+
+  claim every i in 0..result.size {
+    every j in 0..i { result[i].companion != result[j].companion }
+  }
+
+  // An eligible type is only left out for three that score at least as well.
+  claim every candidate in candidates {
+    if candidate.is_eligible(basket, fitting) and not has_type(result, candidate.companion) {
+      result.size == 3
+        and every chosen in result { chosen.evidence.score() >= candidate.evidence.score() }
+    }
+  }
+
+  eligible = candidates.filter(candidate => candidate.is_eligible(basket, fitting))
+  var picked = List<Candidate>()
+  while picked.size < max_reminders {
+    invariant every candidate in eligible {
+      has_type(picked, candidate.companion)
+        or every chosen in picked { chosen.evidence.score() >= candidate.evidence.score() }
+    }
+
+    left = eligible.filter(candidate => not has_type(picked, candidate.companion))
+    picked.push(best_of(left) else break)
+  }
+
+  picked
+}
+
+fn has_type(picked: [Candidate], part_type: Str) -> Bool {
+  picked.any(candidate => candidate.companion == part_type)
+}
+
+// Ties go to the one with more comebacks, and then by code.
+fn best_of(candidates: [Candidate]) -> Candidate? {
+  claim (result is none) == candidates.is_empty()
+  claim if result is some(best) {
+    candidates.has(best)
+      and every other in candidates { best.evidence.score() >= other.evidence.score() }
+  }
+
+  candidates.min_by(
+    each => (-each.evidence.score(), -each.evidence.came_back, each.companion[..], each.trigger[..])
+  )
+}

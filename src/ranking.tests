@@ -1,0 +1,78 @@
+// Of 10,000 jobs, 100 have a pump.
+fn with_pump(
+  companion: Str,
+  together: Count,
+  came_back: Count = 0,
+  elsewhere: Count = 0,
+) -> Candidate {
+  evidence = Evidence {
+    all_jobs: 10_000,
+    trigger_jobs: 100,
+    companion_jobs: together + elsewhere,
+    together,
+    came_back,
+  }
+
+  Candidate { trigger: "pump", companion, evidence }
+}
+
+fn chosen(candidates: [Candidate], basket: [Text] = [], unfit: Str = "") -> Text {
+  types: List<Text> = candidates.map(candidate => candidate.companion)
+  choose(candidates, Set.of(basket), Set.of(types.filter(part_type => part_type != unfit)))
+    .map(candidate => candidate.companion)
+    .join(" ")
+}
+
+test "the three best are chosen, after those that don't fit or are in the basket" {
+  candidates = [
+    with_pump("belt", 30),
+    with_pump("gasket", 90),
+    with_pump("clamp", 20),
+    with_pump("hose", 50),
+  ]
+  expect chosen(candidates) == "gasket hose belt"
+  expect chosen(candidates, basket: ["hose"]) == "gasket belt clamp"
+  expect chosen(candidates, unfit: "gasket") == "hose belt clamp"
+  expect chosen([]) == ""
+}
+
+test "a type is suggested once, and ties go by its code" {
+  expect chosen([with_pump("hose", 40), with_pump("hose", 50), with_pump("belt", 50)])
+    == "belt hose"
+}
+
+test "a comeback counts three times" {
+  gasket = with_pump("gasket", 30, came_back: 10)
+  expect gasket.evidence.score() == 500
+  expect chosen([with_pump("belt", 50), gasket, with_pump("hose", 51)]) == "hose gasket belt"
+}
+
+test "a rare companion is only worth a reminder if people come back for it" {
+  expect chosen([with_pump("belt", 9), with_pump("hose", 10), with_pump("seal", 5, came_back: 3)])
+    == "seal hose"
+}
+
+test "popularity isn't a link, however often people come back" {
+  expect chosen([with_pump("towel", 100, came_back: 100, elsewhere: 9900)]) == ""
+  expect chosen([with_pump("towel", 40, came_back: 40, elsewhere: 3960)]) == ""
+}
+
+test "a link has to double the companion's rate" {
+  expect chosen([with_pump("coolant", 80, elsewhere: 3960)]) == "coolant"
+  expect chosen([with_pump("coolant", 80, elsewhere: 3961)]) == ""
+}
+
+fn always_together(together: Count, all_jobs: Count) -> Evidence {
+  Evidence { all_jobs, trigger_jobs: together, companion_jobs: together, together, came_back: 0 }
+}
+
+test "a few jobs prove nothing, and nor do jobs that are all alike" {
+  expect not always_together(4, 1000).is_beyond_chance()
+  expect not always_together(5, 15).is_beyond_chance()
+  expect always_together(5, 16).is_beyond_chance()
+  expect not always_together(1000, 1000).is_beyond_chance()
+}
+
+test "the largest counts don't overflow" {
+  expect always_together(1 << 30, (1 << 31) - 1).is_beyond_chance()
+}
