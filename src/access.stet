@@ -136,3 +136,11 @@ pub type JobParts {}
 JobParts is tables.Shared { name = "job_part" }
 pub fn job_parts() -> sql.Rows<JobParts> { JobParts.rows().read_only() }
 pub fn Turn.job_parts(self) -> Writable<JobParts> { JobParts.rows() }
+
+pub type Pairs {}
+Pairs is tables.Shared { name = "pair" }
+pub fn Turn.pairs(self) -> Writable<Pairs> { Pairs.rows() }
+
+pub type JobTotal {}
+JobTotal is tables.Shared { name = "job_total" }
+pub fn Turn.job_total(self) -> Writable<JobTotal> { JobTotal.rows() }

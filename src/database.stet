@@ -97,5 +97,19 @@ pub Migrations is db.Schema {
           constraint once_in_each_job primary key (job_id, part_type))
         """,
     ),
+    db.step(
+      "create_pair",
+      """
+        alter table job add is_repair boolean not null;
+        create table pair (
+          trigger text not null,
+          companion text not null,
+          jobs bigint not null,
+          came_back bigint not null check (came_back between 0 and jobs),
+          primary key (trigger, companion));
+        create table job_total (id int primary key, jobs bigint not null check (jobs >= 0));
+        insert into job_total values (1, 0)
+        """,
+    ),
   ]
 }

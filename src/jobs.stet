@@ -7,6 +7,9 @@ pub const window = 72h
 // Someone who pays again within this time never really left.
 const same_trip = 30m
 
+// A job with more types than this is a garage's stock order, which would link them all together.
+const max_types_in_repair = 50
+
 pub data Line { part_type: Text, bought: Int, returned: Int }
 
 pub fn Line.is_kept(self) -> Bool { @returned < @bought }
@@ -124,3 +127,5 @@ pub fn Job.trips_by_type(self) -> Map<Text, Int> {
   trips.retain((part_type, _) => kept.has(part_type))
   trips
 }
+
+pub fn Job.is_repair(self) -> Bool { @kept_types().size <= max_types_in_repair }

@@ -1,10 +1,11 @@
-// Keeps the saved jobs in step with the receipts, in the transaction that changes those. They
-// depend only on what has been loaded, and never on its order or its batches.
+// Keeps the saved jobs and their counts in step with the receipts, in the transaction that changes
+// those. They depend only on what has been loaded, and never on its order or its batches.
 import sql { Row }
 import server/db { Tx }
 import ./access { Turn }
 import ./history { Entry }
 import ./jobs { Job }
+import ./pairs
 
 // Call this after receipts are added, have parts returned, or have a part whose type has changed.
 pub fn relearn(turn: Turn, edit tx: Tx, receipt_ids: [Text]) {
@@ -58,10 +59,11 @@ fn differing(these: [Job], those: [Job], changed: Set<Text>) -> List<Job> {
 
 fn remove_jobs(turn: Turn, edit tx: Tx, stale: [Job]) {
   ids = stale.map(job => copy job.id())
+  pairs.subtract_jobs(turn, edit tx, ids)
   tx.execute("delete from {turn.jobs()} where id = any({ids})")
 }
 
-data JobRow is Row { id: Text, branch: Text, vehicle: Text?, started_at: Moment }
+data JobRow is Row { id: Text, branch: Text, vehicle: Text?, started_at: Moment, is_repair: Bool }
 data ReceiptRow is Row { job_id: Text, receipt_id: Text }
 data PartRow is Row { job_id: Text, part_type: Text, trip: Int }
 
@@ -72,6 +74,7 @@ fn job_row(job: Job) -> JobRow {
     branch: job.sales[0].branch,
     vehicle: job.vehicle,
     started_at: job.started_at(),
+    is_repair: job.is_repair(),
   }
 }
 
@@ -87,4 +90,5 @@ fn save_jobs(turn: Turn, edit tx: Tx, fresh: [Job]) {
   _ = tx.insert_all(turn.jobs(), fresh.map(job_row))
   _ = tx.insert_all(turn.job_receipts(), fresh.flat_map(receipt_rows))
   _ = tx.insert_all(turn.job_parts(), fresh.flat_map(part_rows))
+  pairs.add_jobs(turn, edit tx, fresh.map(job => copy job.id()))
 }

@@ -11,13 +11,22 @@ import ./inputs { Code }
 pub fn add_routes(edit router: http.Router<Text>) { router.query("GET /job", show_job) }
 
 data JobQuery is http.Query { receipt: Code }
-data JobHeader is Row { id: Text, branch: Text, vehicle: Text?, started_at: Moment }
+
+data JobHeader is Row {
+  id: Text,
+  branch: Text,
+  vehicle: Text?,
+  started_at: Moment,
+  is_repair: Bool,
+}
+
 data JobPart is Json, Row { part_type: Text, trip: Int }
 
 data JobView is Json {
   branch: Text,
   vehicle: Text?,
   started_at: Moment,
+  is_repair: Bool,
   receipts: List<Text>,
   parts: List<JobPart>,
 }
@@ -35,5 +44,12 @@ fn show_job(_: Manager, edit tx: Tx, query: JobQuery) -> JobView {
   parts = tx.all<JobPart>("""
     select part_type, trip from {access.job_parts()} where job_id = {job.id} order by trip, part_type
     """)
-  JobView { branch: job.branch, vehicle: job.vehicle, started_at: job.started_at, receipts, parts }
+  JobView {
+    branch: job.branch,
+    vehicle: job.vehicle,
+    started_at: job.started_at,
+    is_repair: job.is_repair,
+    receipts,
+    parts,
+  }
 }
