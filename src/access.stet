@@ -97,6 +97,7 @@ pub fn accounts(admin: Staff<Text>) -> Writable<Accounts> { Accounts.whole().for
 
 pub type PartTypes {}
 PartTypes is tables.Shared { name = "part_type" }
+pub fn part_types() -> sql.Rows<PartTypes> { PartTypes.rows().read_only() }
 pub fn Turn.part_types(self) -> Writable<PartTypes> { PartTypes.rows() }
 
 pub type Parts {}
@@ -106,6 +107,7 @@ pub fn Turn.parts(self) -> Writable<Parts> { Parts.rows() }
 
 pub type Fitments {}
 Fitments is tables.Shared { name = "fitment" }
+pub fn fitments() -> sql.Rows<Fitments> { Fitments.rows().read_only() }
 pub fn Turn.fitments(self) -> Writable<Fitments> { Fitments.rows() }
 
 pub type Receipts {}
@@ -139,8 +141,10 @@ pub fn Turn.job_parts(self) -> Writable<JobParts> { JobParts.rows() }
 
 pub type Pairs {}
 Pairs is tables.Shared { name = "pair" }
+pub fn pairs() -> sql.Rows<Pairs> { Pairs.rows().read_only() }
 pub fn Turn.pairs(self) -> Writable<Pairs> { Pairs.rows() }
 
 pub type JobTotal {}
 JobTotal is tables.Shared { name = "job_total" }
+pub fn job_total() -> sql.Rows<JobTotal> { JobTotal.rows().read_only() }
 pub fn Turn.job_total(self) -> Writable<JobTotal> { JobTotal.rows() }

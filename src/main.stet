@@ -13,6 +13,7 @@ import ./accounts
 import ./catalog
 import ./database
 import ./receipts
+import ./reminders
 import ./reports
 import ./returns
 
@@ -20,6 +21,7 @@ const load_limits = http.Options { max_body: 1 << 20, time_limit: 10m, cpu: 2s }
 
 fn add_routes(edit router: http.Router<Text>) {
   accounts.add_routes(edit router)
+  reminders.add_routes(edit router)
   reports.add_routes(edit router)
   router.with(load_limits, loads => {
     catalog.add_routes(edit loads)

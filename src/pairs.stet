@@ -2,6 +2,7 @@
 // part types has a row, and a type's pair with itself counts all of its jobs.
 import server/db { Tx }
 import ./access { Turn }
+import ./ranking { Candidate }
 
 // Call this once the jobs' rows are saved.
 pub fn add_jobs(turn: Turn, edit tx: Tx, job_ids: [Text]) { adjust(turn, edit tx, job_ids, 1) }
@@ -25,5 +26,22 @@ fn adjust(turn: Turn, edit tx: Tx, job_ids: [Text], sign: Int) {
     on conflict (trigger, companion) do update
     set jobs = pair.jobs + {sign} * excluded.jobs,
       came_back = pair.came_back + {sign} * excluded.came_back
+    """)
+}
+
+// The evidence for each type that has sold with one of `triggers`. Most pairs are too rare to be
+// suggested, and those are left in the database.
+pub fn candidates(edit tx: Tx, triggers: [Text]) -> List<Candidate> {
+  tx.all<Candidate>("""
+    select shared.trigger, shared.companion, shared.jobs as together, shared.came_back,
+      one.jobs as trigger_jobs, other.jobs as companion_jobs, job_total.jobs as all_jobs
+    from {access.pairs()} one
+    join {access.pairs()} shared on shared.trigger = one.trigger
+    join {access.pairs()} other
+      on other.trigger = shared.companion and other.companion = shared.companion
+    join {access.job_total()} on job_total.id = 1
+    where one.trigger = any({triggers}) and one.companion = one.trigger
+      and shared.jobs >= {ranking.min_together}
+      and shared.jobs * {ranking.comeback_weight} * 1000 >= {ranking.min_score} * one.jobs
     """)
 }

@@ -1,0 +1,84 @@
+import keys
+import server/scenarios
+import ./shop { admin, give_back, load, receipt, refusal }
+
+with scenarios
+with Keys, keys.KeyChecks = shop.test_keys()
+
+// Ten pump jobs, each with coolant and a gasket, of which four were forgotten. Twenty wiper jobs.
+// Everyone buys towels.
+fn with_history(scene: fn()) {
+  var sales = List<shop.Receipt>()
+  for i in 0..10 {
+    sales.push(receipt("pump{i}", "p{i}", 9h, "pump-1 coolant-1 towel-1"))
+    sales.push(receipt("gasket{i}", "p{i}", if i < 4 { 15h } else { 9h }, "gasket-1"))
+  }
+
+  for i in 0..20 {
+    sales.push(receipt("wiper{i}", "w{i}", 9h, "wiper-1 towel-1"))
+  }
+
+  shop.with_catalog(() => {
+    load("receipts", sales)
+    scene()
+  })
+}
+
+// The SKUs that are suggested, in order.
+fn suggested(query: Str) -> Text {
+  reply = json.decode<Reminders>(admin().get("/reminders?{query}").body) catch e { panic("{e}") }
+  reply.reminders.flat_map(reminder => reminder.parts.map(part => part.sku)).join(" ")
+}
+
+test "a pump calls for the forgotten gasket first, and never for towels" {
+  with_history(() => {
+    expect suggested("vehicle=civic&sku=pump-1") == "gasket-1 coolant-1"
+    expect suggested("vehicle=civic&sku=wiper-1") == ""
+    expect suggested("vehicle=civic&sku=towel-1") == ""
+  })
+}
+
+test "counter staff see why, and strangers see nothing" {
+  with_history(() => {
+    path = "/reminders?vehicle=civic&sku=pump-1"
+    expect scenarios.anonymous().get(path).status() == 401
+    expect shop.hire(:counter).get(path).json_at("reminders.0")
+      == `{"part_type":"gasket","name":"GASKET","because_of":"pump","score":1800,"evidence":`
+        + `{"all_jobs":30,"trigger_jobs":10,"companion_jobs":10,"together":10,"came_back":4},`
+        + `"parts":[{"sku":"gasket-1","name":"A part"}]}`
+  })
+}
+
+test "a type in the basket isn't suggested, even under another SKU" {
+  with_history(() => {
+    expect suggested("vehicle=civic&sku=pump-1&sku=gasket-2") == "coolant-1"
+  })
+}
+
+test "only parts that fit are suggested" {
+  with_history(() => {
+    expect suggested("vehicle=f150&sku=pump-2") == "gasket-2 coolant-2"
+    expect suggested("vehicle=unknown&sku=pump-1") == "" and suggested("sku=pump-1") == ""
+
+    load("fitments", [shop.Fitment { sku: "gasket-2", vehicle: "f150", fits: false }])
+    load("parts", [shop.Part { sku: "coolant-1", part_type: "coolant", is_universal: true }])
+    expect suggested("vehicle=f150&sku=pump-2") == "coolant-1 coolant-2"
+    expect suggested("vehicle=civic&sku=pump-1") == "gasket-1 coolant-1"
+    expect suggested("sku=pump-1") == "coolant-1"
+  })
+}
+
+test "a part that most people return stops being suggested" {
+  with_history(() => {
+    load("returns", List.filled_by(6, i => give_back("r{i}", "pump{i}", "coolant-1")))
+    expect suggested("vehicle=civic&sku=pump-1") == "gasket-1"
+  })
+}
+
+test "an empty basket or an unknown SKU is refused" {
+  shop.with_catalog(() => {
+    expect admin().get("/reminders?vehicle=civic").status() == 400
+    expect refusal(admin().get("/reminders?sku=pump-1&sku=wing-1")) == "422 not_loaded sku[1]"
+    expect suggested("vehicle=civic&sku=pump-1") == ""
+  })
+}
