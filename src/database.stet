@@ -111,5 +111,12 @@ pub Migrations is db.Schema {
         insert into job_total values (1, 0)
         """,
     ),
+    db.step(
+      "index_jobs_for_reports",
+      """
+        create index jobs_by_time on job (started_at);
+        create index jobs_by_branch on job (branch, started_at)
+        """,
+    ),
   ]
 }

@@ -30,7 +30,7 @@ test "only managers and admins see jobs and reports" {
   shop.with_catalog(() => {
     shop.load("receipts", [shop.receipt("a", "ann", 9h, "pump-1")])
     callers = [anonymous(), hire(:counter), hire(:loader), hire(:manager), admin()]
-    for path in ["/job?receipt=a"] {
+    for path in ["/job?receipt=a", "/forgotten"] {
       expect callers.map(caller => caller.get(path).status()) == [401, 403, 403, 200, 200]
     }
   })
