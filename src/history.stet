@@ -72,3 +72,13 @@ pub fn saved_jobs(saved: [Entry]) -> List<Job> {
 
   found.values()
 }
+
+// The job that a purchase made `now` would continue.
+pub fn open_job(edit tx: Tx, customer: Text, vehicle: Text?, now: Moment) -> Job? {
+  recent_ids = tx.all<Text>("""
+    select id from {access.receipts()}
+    where customer = {customer} and sold_at between {now - jobs.window} and {now}
+    """)
+  recent = saved_jobs(entries(edit tx, recent_ids))
+  recent[try jobs.find_open(recent, customer, vehicle, now)]
+}

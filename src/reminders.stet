@@ -6,6 +6,7 @@ import server/http { SignedIn }
 import server/row
 import server/verbs { Verbs }
 import ./access
+import ./history
 import ./inputs { Code }
 import ./pairs
 import ./ranking { Candidate, Evidence }
@@ -15,7 +16,7 @@ pub fn add_routes(edit router: http.Router<Text>) { router.query("GET /reminders
 const max_parts_shown = 10
 
 type Skus = List<Code> where 1 <= it.size <= 1000
-data Basket is http.Query { sku: Skus, vehicle: Code? }
+data Basket is http.Query { sku: Skus, vehicle: Code?, customer: Code? }
 
 data Part is Json, Row { sku: Text, name: Text }
 
@@ -31,7 +32,7 @@ data Reminder is Json {
 data Reminders is Json { reminders: List<Reminder> }
 
 fn remind(_: SignedIn<Text>, edit tx: Tx, basket: Basket) -> Reminders {
-  types = types_of(edit tx, basket.sku)
+  types = types_of(edit tx, basket.sku).union(already_bought(edit tx, basket))
   candidates = pairs.candidates(edit tx, types.keys())
   fitting = fitting_types(edit tx, basket.vehicle, candidates.map(candidate => candidate.companion))
   var reminders = List<Reminder>()
@@ -40,6 +41,13 @@ fn remind(_: SignedIn<Text>, edit tx: Tx, basket: Basket) -> Reminders {
   }
 
   Reminders { reminders }
+}
+
+// Someone who is back for a gasket needs no second pump, but may need what else goes with the pump.
+fn already_bought(edit tx: Tx, basket: Basket) -> Set<Text> {
+  customer = basket.customer else return Set()
+  job = history.open_job(edit tx, customer, basket.vehicle, Clock.now()) else return Set()
+  job.kept_types()
 }
 
 // An unknown SKU is refused, since it could be of the very type that would be suggested.

@@ -82,3 +82,17 @@ test "an empty basket or an unknown SKU is refused" {
     expect suggested("vehicle=civic&sku=pump-1") == ""
   })
 }
+
+test "what a customer has already bought for this job counts as in the basket" {
+  with_history(() => {
+    load("receipts", [
+      shop.Receipt { ..receipt("a", "ann", 0s, "pump-1"), sold_at: Clock.now() - 71h },
+    ])
+    expect suggested("vehicle=civic&sku=gasket-1&customer=ann") == "coolant-1"
+    expect suggested("vehicle=civic&sku=towel-1&customer=ann") == "gasket-1 coolant-1"
+    expect suggested("vehicle=civic&sku=gasket-1&customer=bo") == "coolant-1 pump-1"
+    expect suggested("vehicle=f150&sku=gasket-2&customer=ann") == "coolant-2 pump-2"
+    scenarios.wait(61m)
+    expect suggested("vehicle=civic&sku=gasket-1&customer=ann") == "coolant-1 pump-1"
+  })
+}
