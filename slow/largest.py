@@ -1,0 +1,76 @@
+#!/usr/bin/env python3
+"""Times a long history, and the largest requests that the limits allow.
+
+Like the scripts in test/, it needs PROGRAM, PORT, URL and an empty database in DATABASE_URL.
+"""
+import pathlib
+import random
+import sys
+import time
+from concurrent.futures import ThreadPoolExecutor
+
+sys.path.insert(0, str(pathlib.Path(__file__).resolve().parent.parent / "test"))
+import shop
+from shop import load, receipt, timed
+
+KITS = 500
+rng = random.Random(1)
+skus = [f"{role}{kit}.0" for kit in range(KITS) for role in shop.KIT]
+
+
+def ordinary_history():
+    with timed("a catalog of 40,000 parts"):
+        shop.load_catalog(KITS)
+    history = [each for number in range(200_000) for each in shop.repair(rng, number, KITS)]
+    with timed(f"{len(history):,} receipts"):
+        load("receipts", history)
+    with timed("100 receipts, one at a time"):
+        load("receipts", [receipt(f"live{n}", 200_000, skus[:3], customer=f"c{n}") for n in range(100)], 1)
+    with timed("500 reminders"):
+        for kit in range(KITS):
+            given = shop.suggested([f"main{kit}.0"], vehicle="v0", customer="c1")
+            assert sorted(given) == [f"bolt{kit}", f"fluid{kit}", f"seal{kit}"], given
+    with timed("the report for all branches and all time"):
+        shop.call("/forgotten?limit=1000")
+    with timed("retyping the best-selling repair's parts"):
+        load("parts", [{"sku": f"main0.{v}", "part_type": "main1", "name": "moved"} for v in range(shop.VEHICLES)])
+
+
+def busy_account():
+    sales = [
+        receipt(f"g{n}", n * 15, rng.sample(skus[:200], 3), customer="garage", vehicle=f"v{rng.randrange(100)}")
+        for n in range(100_000)
+    ]
+    with timed("100,000 receipts of one customer"):
+        load("receipts", sales)
+    with timed("returning their first"):
+        load("returns", [{"id": "g0", "receipt": "g0", "lines": sales[0]["lines"]}])
+
+
+def widest_requests():
+    wide = [receipt(f"w{n}", n, rng.sample(skus, 50)) for n in range(570)]
+    with timed("1 MiB of jobs with 50 types each"), ThreadPoolExecutor(41) as tills:
+        loads = [tills.submit(load, "receipts", wide)]
+        time.sleep(1)
+        loads += [tills.submit(load, "receipts", [receipt(f"t{n}", n, skus[:1])]) for n in range(40)]
+        time.sleep(1)
+        with timed("a reminder while 40 tills wait for their turns"):
+            shop.suggested(skus[4:5], vehicle="v0")
+        for each in loads:
+            each.result()
+    with timed("returning all of those"):
+        load("returns", [{"id": each["id"], "receipt": each["id"], "lines": each["lines"]} for each in wide])
+    with timed("1 MiB of receipts with 1,000 lines, in one job"):
+        load("receipts", [receipt(f"s{n}", n, rng.sample(skus, 1000), customer="stock") for n in range(29)])
+    with timed("showing that job"):
+        assert not shop.call("/job?receipt=s0")["is_repair"]
+    with timed("a basket of 1,000 parts"):
+        assert len(shop.suggested(skus[::2], vehicle="v0")) == 3
+    with timed("1 MiB of part types"):
+        load("part_types", [{"code": f"t{n}", "name": "x"} for n in range(35_000)], 35_000)
+
+
+with shop.server():
+    ordinary_history()
+    widest_requests()
+    busy_account()

@@ -1,0 +1,87 @@
+"""Starts the built server and makes up a store for it. The scripts in test/ and slow/ share this."""
+import contextlib
+import datetime
+import json
+import os
+import subprocess
+import time
+import urllib.error
+import urllib.parse
+import urllib.request
+
+TOKEN = "the-admin-token-for-scripts"
+URL = os.environ["URL"]
+KIT = ["main", "seal", "fluid", "bolt"]
+VEHICLES = 20
+
+
+def call(path, body=None):
+    data = None if body is None else json.dumps(body, separators=(",", ":")).encode()
+    headers = {"authorization": f"Bearer {TOKEN}", "content-type": "application/json"}
+    try:
+        with urllib.request.urlopen(urllib.request.Request(URL + path, data, headers), timeout=600) as reply:
+            return json.load(reply)
+    except urllib.error.HTTPError as refusal:
+        raise AssertionError(f"{path[:60]}: {refusal.code} {refusal.read()}") from None
+
+
+@contextlib.contextmanager
+def server():
+    with open("server.log", "w") as log:
+        process = subprocess.Popen([os.environ["PROGRAM"]], env={**os.environ, "ADMIN_TOKEN": TOKEN}, stderr=log)
+    try:
+        for _ in range(300):
+            with contextlib.suppress(OSError), urllib.request.urlopen(URL + "/healthz"):
+                break
+            time.sleep(0.1)
+        yield
+    finally:
+        process.terminate()
+        process.wait()
+
+
+@contextlib.contextmanager
+def timed(what):
+    start = time.monotonic()
+    yield
+    print(f"{time.monotonic() - start:8.3f} s  {what}", flush=True)
+
+
+def load(name, items, per_batch=1000):
+    for start in range(0, len(items), per_batch):
+        call("/" + name.replace("_", "-"), {name: items[start : start + per_batch]})
+
+
+def lines(skus):
+    return [{"sku": sku, "quantity": 1} for sku in skus]
+
+
+def receipt(id, minutes, skus, branch="north", **fields):
+    sold_at = datetime.datetime(2024, 1, 1) + datetime.timedelta(minutes=minutes)
+    return {"id": id, "branch": branch, "sold_at": sold_at.isoformat() + "Z", "lines": lines(skus), **fields}
+
+
+def suggested(skus, **query):
+    reply = call("/reminders?" + urllib.parse.urlencode({"sku": skus, **query}, doseq=True))
+    return [reminder["part_type"] for reminder in reply["reminders"]]
+
+
+def load_catalog(kits):
+    """Each kit has four types. The part "seal7.3" is kit 7's seal for the vehicle "v3"."""
+    types = [f"{role}{kit}" for kit in range(kits) for role in KIT] + ["towel"]
+    fits = [(code, vehicle) for code in types for vehicle in range(VEHICLES)]
+    load("part_types", [{"code": code, "name": code} for code in types])
+    load("parts", [{"sku": f"{code}.{v}", "part_type": code, "name": code} for code, v in fits], 10_000)
+    load("fitments", [{"sku": f"{code}.{v}", "vehicle": f"v{v}"} for code, v in fits], 20_000)
+
+
+def repair(rng, number, kits):
+    """One job's receipts. Fluid sells more often than seals, but half of the seals are forgotten."""
+    kit, vehicle = int(kits * rng.random() ** 2), rng.randrange(VEHICLES)
+    who = {"customer": f"c{number % 50_000}", "vehicle": f"v{vehicle}", "branch": f"b{number % 5}"}
+    chances = {f"main{kit}": 1, f"fluid{kit}": 0.7, f"bolt{kit}": 0.3, "towel": 0.45}
+    skus = [f"{code}.{vehicle}" for code, chance in chances.items() if rng.random() < chance]
+    seal, luck = [f"seal{kit}.{vehicle}"], rng.random()
+    yield receipt(f"r{number}", number, skus + (seal if luck < 0.3 else []), **who)
+    if luck > 0.7:
+        yield receipt(f"r{number}b", number + 240, seal, **who)
