@@ -1,7 +1,7 @@
 #!/usr/bin/env python3
 """Times a long history, and the largest requests that the limits allow.
 
-Like the scripts in test/, it needs PROGRAM, PORT, URL and an empty database in DATABASE_URL.
+Like the scripts in test/, it needs PROGRAM, PORT and an empty database in DATABASE_URL.
 """
 import pathlib
 import random
@@ -56,6 +56,7 @@ def widest_requests():
         time.sleep(1)
         with timed("a reminder while 40 tills wait for their turns"):
             shop.suggested(skus[4:5], vehicle="v0")
+        assert not loads[0].done(), "the reminder had to wait for the load"
         for each in loads:
             each.result()
     with timed("returning all of those"):

@@ -4,10 +4,13 @@
 import error
 import json { Json }
 import keys
+import semaphore
 import sql { Row }
+import tasks
 import server/auth
 import server/db { Tx }
 import server/http { SignedIn, Staff }
+import server/marks
 import server/row
 import server/tables
 import server/verbs
@@ -74,9 +77,21 @@ pub Loader is verbs.Caller<Text> {
 // then on can change before it commits.
 pub check Turn {}
 
-pub fn Loader.wait_for_turn(self, edit tx: Tx) -> Turn {
-  _ = row.required(tx.one<Int>("select id from {LoadLock.rows()} for update"))
-  Turn {}
+// Loads queue here before they take a connection. If they all waited at the database's lock, they
+// could use up the pool, and hold up every reminder until a long load was over.
+pub locked port LoadQueue = semaphore.Semaphore
+
+// Runs `load` in one transaction, once no other load is running on any copy of the server.
+pub fn Loader.in_turn<R>(
+  self,
+  load: pure fn(Turn, edit Tx) -> R fails error.Error allowing marks.InTx,
+) -> R {
+  semaphore.with_permit(LoadQueue, () => db.transaction(tx => {
+    _ = row.required(tx.one<Int>("select id from {LoadLock.rows()} for update"))
+    load(Turn {}, edit tx)
+  })) catch tasks.CancelReason(_) {
+    fail error.unavailable("other loads took too long")
+  }
 }
 
 // ## Tables

@@ -10,9 +10,17 @@ import ./learning
 
 // Every load is keyed by the store's own codes, so it's safe to repeat without an idempotency key.
 pub fn add_routes(edit router: http.Router<Text>) {
-  router.change("POST /part-types", load_part_types, key: :ignored)
-  router.change("POST /parts", load_parts, key: :ignored)
-  router.change("POST /fitments", load_fitments, key: :ignored)
+  router.write("POST /part-types", (loader: Loader, batch: PartTypeBatch) => {
+    loader.in_turn((turn, tx) => load_part_types(turn, edit tx, batch))
+  })
+
+  router.write("POST /parts", (loader: Loader, batch: PartBatch) => {
+    loader.in_turn((turn, tx) => load_parts(turn, edit tx, batch))
+  })
+
+  router.write("POST /fitments", (loader: Loader, batch: FitmentBatch) => {
+    loader.in_turn((turn, tx) => load_fitments(turn, edit tx, batch))
+  })
 }
 
 data Saved is Json { saved: Int }
@@ -20,9 +28,8 @@ data Saved is Json { saved: Int }
 data PartType is Json, Row { code: Code, name: Name }
 data PartTypeBatch is Json { part_types: List<PartType> }
 
-fn load_part_types(loader: Loader, edit tx: Tx, batch: PartTypeBatch) -> Saved {
+fn load_part_types(turn: Turn, edit tx: Tx, batch: PartTypeBatch) -> Saved {
   inputs.refuse_repeats("part_types", batch.part_types.map(part_type => part_type.code))
-  turn = loader.wait_for_turn(edit tx)
   _ = tx.insert_all(
     turn.part_types(),
     batch.part_types,
@@ -35,9 +42,8 @@ fn load_part_types(loader: Loader, edit tx: Tx, batch: PartTypeBatch) -> Saved {
 data Part is Json, Row { sku: Code, part_type: Code, name: Name, is_universal: Bool = false }
 data PartBatch is Json { parts: List<Part> }
 
-fn load_parts(loader: Loader, edit tx: Tx, batch: PartBatch) -> Saved {
+fn load_parts(turn: Turn, edit tx: Tx, batch: PartBatch) -> Saved {
   inputs.refuse_repeats("parts", batch.parts.map(part => part.sku))
-  turn = loader.wait_for_turn(edit tx)
   types: List<Text> = batch.parts.map(part => part.part_type)
   loaded = tx.all<Text>("select code from {turn.part_types()} where code = any({types})")
   inputs.refuse_unknown("parts", "part_type", types, Set.of(loaded))
@@ -74,9 +80,8 @@ data Fitment is Json { sku: Code, vehicle: Code, fits: Bool = true }
 Fitment is Row { skip fits }
 data FitmentBatch is Json { fitments: List<Fitment> }
 
-fn load_fitments(loader: Loader, edit tx: Tx, batch: FitmentBatch) -> Saved {
+fn load_fitments(turn: Turn, edit tx: Tx, batch: FitmentBatch) -> Saved {
   inputs.refuse_repeats("fitments", batch.fitments.map(fitment => (fitment.sku, fitment.vehicle)))
-  turn = loader.wait_for_turn(edit tx)
   skus: List<Text> = batch.fitments.map(fitment => fitment.sku)
   inputs.refuse_unknown("fitments", "sku", skus, loaded_skus(turn, edit tx, skus))
 

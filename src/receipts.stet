@@ -11,7 +11,9 @@ import ./inputs { Code }
 import ./learning
 
 pub fn add_routes(edit router: http.Router<Text>) {
-  router.change("POST /receipts", load_receipts, key: :ignored)
+  router.write("POST /receipts", (loader: Loader, batch: Batch) => {
+    loader.in_turn((turn, tx) => load_receipts(turn, edit tx, batch))
+  })
 }
 
 data NewReceipt is Json {
@@ -42,9 +44,8 @@ fn NewReceipt.repeats(self, saved: SavedReceipt) -> Bool {
   @header() == saved.header and documents.units_of(@lines) == saved.lines.units()
 }
 
-fn load_receipts(loader: Loader, edit tx: Tx, batch: Batch) -> Loaded {
+fn load_receipts(turn: Turn, edit tx: Tx, batch: Batch) -> Loaded {
   inputs.refuse_repeats("receipts", batch.receipts.map(receipt => receipt.id))
-  turn = loader.wait_for_turn(edit tx)
   refuse_unknown_parts(turn, edit tx, batch.receipts)
 
   added = not_yet_saved(turn, edit tx, batch.receipts)

@@ -12,7 +12,9 @@ import ./inputs { Code }
 import ./learning
 
 pub fn add_routes(edit router: http.Router<Text>) {
-  router.change("POST /returns", load_returns, key: :ignored)
+  router.write("POST /returns", (loader: Loader, batch: Batch) => {
+    loader.in_turn((turn, tx) => load_returns(turn, edit tx, batch))
+  })
 }
 
 data NewReturn is Json { id: Code, receipt: Code, lines: Lines }
@@ -32,9 +34,8 @@ fn NewReturn.repeats(self, saved: SavedReturn) -> Bool {
   @receipt == saved.receipt_id and documents.units_of(@lines) == saved.lines.units()
 }
 
-fn load_returns(loader: Loader, edit tx: Tx, batch: Batch) -> Loaded {
+fn load_returns(turn: Turn, edit tx: Tx, batch: Batch) -> Loaded {
   inputs.refuse_repeats("returns", batch.returns.map(item => item.id))
-  turn = loader.wait_for_turn(edit tx)
   saved = saved_returns(turn, edit tx, batch.returns.map(item => item.id))
   var sold = sold_lines(turn, edit tx, batch.returns.flat_map(item => item.line_rows()))
 

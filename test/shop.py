@@ -10,28 +10,30 @@ import urllib.parse
 import urllib.request
 
 TOKEN = "the-admin-token-for-scripts"
-URL = os.environ["URL"]
+PORT = int(os.environ["PORT"])
 KIT = ["main", "seal", "fluid", "bolt"]
 VEHICLES = 20
 
 
-def call(path, body=None):
+def call(path, body=None, port=PORT):
     data = None if body is None else json.dumps(body, separators=(",", ":")).encode()
     headers = {"authorization": f"Bearer {TOKEN}", "content-type": "application/json"}
+    request = urllib.request.Request(f"http://127.0.0.1:{port}{path}", data, headers)
     try:
-        with urllib.request.urlopen(urllib.request.Request(URL + path, data, headers), timeout=600) as reply:
+        with urllib.request.urlopen(request, timeout=600) as reply:
             return json.load(reply)
     except urllib.error.HTTPError as refusal:
         raise AssertionError(f"{path[:60]}: {refusal.code} {refusal.read()}") from None
 
 
 @contextlib.contextmanager
-def server():
-    with open("server.log", "w") as log:
-        process = subprocess.Popen([os.environ["PROGRAM"]], env={**os.environ, "ADMIN_TOKEN": TOKEN}, stderr=log)
+def server(port=PORT):
+    settings = {**os.environ, "ADMIN_TOKEN": TOKEN, "PORT": str(port)}
+    with open(f"server-{port}.log", "w") as log:
+        process = subprocess.Popen([os.environ["PROGRAM"]], env=settings, stderr=log)
     try:
         for _ in range(300):
-            with contextlib.suppress(OSError), urllib.request.urlopen(URL + "/healthz"):
+            with contextlib.suppress(OSError), urllib.request.urlopen(f"http://127.0.0.1:{port}/healthz"):
                 break
             time.sleep(0.1)
         yield
@@ -47,9 +49,9 @@ def timed(what):
     print(f"{time.monotonic() - start:8.3f} s  {what}", flush=True)
 
 
-def load(name, items, per_batch=1000):
+def load(name, items, per_batch=1000, port=PORT):
     for start in range(0, len(items), per_batch):
-        call("/" + name.replace("_", "-"), {name: items[start : start + per_batch]})
+        call("/" + name.replace("_", "-"), {name: items[start : start + per_batch]}, port)
 
 
 def lines(skus):
