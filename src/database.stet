@@ -118,5 +118,12 @@ pub Migrations is db.Schema {
         create index jobs_by_branch on job (branch, started_at)
         """,
     ),
+    db.step(
+      "index_for_reminders",
+      """
+        create index parts_by_type on part (part_type, sku);
+        create index totals_by_type on pair (trigger) where trigger = companion
+        """,
+    ),
   ]
 }

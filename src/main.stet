@@ -18,7 +18,9 @@ import ./reminders
 import ./reports
 import ./returns
 
-const load_limits = http.Options { max_body: 1 << 20, time_limit: 10m, cpu: 2s }
+// A change to an old receipt reads all of its customer's later ones, so a load may need much more
+// memory than its body suggests. Only one runs at a time.
+const load_limits = http.Options { max_body: 1 << 20, time_limit: 10m, cpu: 2s, memory: 1 << 30 }
 
 fn add_routes(edit router: http.Router<Text>) {
   accounts.add_routes(edit router)
