@@ -106,9 +106,13 @@ pub Migrations is db.Schema {
           companion text not null,
           jobs bigint not null,
           came_back bigint not null check (came_back between 0 and jobs),
+          alone bigint not null check (alone between 0 and jobs),
           primary key (trigger, companion));
-        create table job_total (id int primary key, jobs bigint not null check (jobs >= 0));
-        insert into job_total values (1, 0)
+        create table job_total (
+          id int primary key,
+          jobs bigint not null,
+          alone bigint not null check (alone between 0 and jobs));
+        insert into job_total values (1, 0, 0)
         """,
     ),
     db.step(

@@ -75,21 +75,33 @@ fn pair_counts(jobs: [Map<Text, Int>]) -> Text {
   types
     .flat_map(one => types.filter_map(other => {
       (together, later) = shared(jobs, one, other)
-      if together > 0 { some("{one} {other} {together} {later}") } else { none }
+      alone = jobs.count(job => job.size == 1 and job.has(one) and job.has(other))
+      if together > 0 { some("{one} {other} {together} {later} {alone}") } else { none }
     }))
     .join(", ")
 }
 
-// Zero unless the two types are linked. a, b, c and d are the cells of their two-by-two table.
-fn score(jobs: [Map<Text, Int>], one: Str, other: Str) -> Int {
-  (a, later) = shared(jobs, one, other)
+// The jobs with both types, with only the first, with only the second, and with neither.
+fn cells(jobs: [Map<Text, Int>], one: Str, other: Str) -> (Int, Int, Int, Int) {
+  a = shared(jobs, one, other).0
   (b, c) = (jobs.count(job => job.has(one)) - a, jobs.count(job => job.has(other)) - a)
-  d = jobs.size - a - b - c
+  (a, b, c, jobs.size - a - b - c)
+}
+
+fn doubles(jobs: [Map<Text, Int>], one: Str, other: Str) -> Bool {
+  (a, b, c, d) = cells(jobs, one, other)
+  a * (c + d) >= 2 * c * (a + b)
+}
+
+// Zero unless the two types are linked.
+fn score(jobs: [Map<Text, Int>], one: Str, other: Str) -> Int {
+  (a, b, c, d) = cells(jobs, one, other)
   is_linked = a >= 5
     and a * d > b * c
-    and a * (c + d) >= 2 * c * (a + b)
+    and doubles(jobs, one, other)
+    and doubles(jobs.filter(job => job.size > 1), one, other)
     and jobs.size * (a * d - b * c).pow(2) >= 16 * (a + b) * (c + d) * (a + c) * (b + d)
-  if is_linked { 1000 * (a + 2 * later) / (a + b) } else { 0 }
+  if is_linked { 1000 * (a + 2 * shared(jobs, one, other).1) / (a + b) } else { 0 }
 }
 
 // A tie goes to the type with more comebacks, and then to the first by code.
@@ -161,8 +173,10 @@ test "the server's counts and reminders agree with the model's" {
   shop.with_catalog(() => {
     for _ in 0..25 {
       load_more(edit rng, edit store)
-      expect stored("select * from pair where jobs > 0 order by 1, 2") == pair_counts(store.jobs())
-      expect stored("select jobs from job_total") == "{store.jobs().size}"
+      so_far = store.jobs()
+      expect stored("select * from pair where jobs > 0 order by 1, 2") == pair_counts(so_far)
+      expect stored("select jobs, alone from job_total")
+        == "{so_far.size} {so_far.count(job => job.size == 1)}"
     }
 
     jobs = store.jobs()

@@ -16,16 +16,26 @@ fn adjust(turn: Turn, edit tx: Tx, job_ids: [Text], sign: Int) {
   repairs = tx.all<Text>("select id from {access.jobs()} where id = any({job_ids}) and is_repair")
   if repairs.is_empty() { return }
 
-  tx.execute("update {turn.job_total()} set jobs = jobs + {sign * repairs.size}")
+  alone = tx.all<Text>("""
+    select job_id from {access.job_parts()} where job_id = any({repairs})
+    group by job_id having count(*) = 1
+    """)
   tx.execute("""
-    insert into {turn.pairs()} (trigger, companion, jobs, came_back)
-    select one.part_type, other.part_type, count(*), count(*) filter (where other.trip > one.trip)
+    update {turn.job_total()}
+    set jobs = jobs + {sign * repairs.size}, alone = alone + {sign * alone.size}
+    """)
+  tx.execute("""
+    insert into {turn.pairs()} (trigger, companion, jobs, came_back, alone)
+    select one.part_type, other.part_type, count(*),
+      count(*) filter (where other.trip > one.trip),
+      count(*) filter (where one.job_id = any({alone}))
     from {access.job_parts()} one join {access.job_parts()} other on other.job_id = one.job_id
     where one.job_id = any({repairs})
     group by one.part_type, other.part_type
     on conflict (trigger, companion) do update
     set jobs = pair.jobs + {sign} * excluded.jobs,
-      came_back = pair.came_back + {sign} * excluded.came_back
+      came_back = pair.came_back + {sign} * excluded.came_back,
+      alone = pair.alone + {sign} * excluded.alone
     """)
 }
 
@@ -34,14 +44,15 @@ fn adjust(turn: Turn, edit tx: Tx, job_ids: [Text], sign: Int) {
 pub fn candidates(edit tx: Tx, triggers: [Text]) -> List<Candidate> {
   tx.all<Candidate>("""
     select shared.trigger, shared.companion, shared.jobs as together, shared.came_back,
-      one.jobs as trigger_jobs, other.jobs as companion_jobs, job_total.jobs as all_jobs
+      one.jobs as trigger_jobs, other.jobs as companion_jobs, job_total.jobs as all_jobs,
+      one.alone as trigger_alone, other.alone as companion_alone, job_total.alone as all_alone
     from {access.pairs()} one
     join {access.pairs()} shared on shared.trigger = one.trigger
     join {access.pairs()} other
       on other.trigger = shared.companion and other.companion = shared.companion
     join {access.job_total()} on job_total.id = 1
     where one.trigger = any({triggers}) and one.companion = one.trigger
-      and shared.jobs >= {ranking.min_together}
+      and shared.companion <> shared.trigger and shared.jobs >= {ranking.min_together}
       and shared.jobs * {ranking.comeback_weight} * 1000 >= {ranking.min_score} * one.jobs
     """)
 }

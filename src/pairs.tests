@@ -8,7 +8,10 @@ with Keys, keys.KeyChecks = shop.test_keys()
 
 // Each pair of different types, with its jobs and its comebacks.
 fn counts() -> Text {
-  stored("select * from pair where trigger <> companion and jobs > 0 order by 1, 2")
+  stored("""
+    select trigger, companion, jobs, came_back from pair
+    where trigger <> companion and jobs > 0 order by 1, 2
+    """)
 }
 
 fn total() -> Text { stored("select jobs from job_total") }

@@ -23,12 +23,19 @@ pub data Evidence is Json, Row {
   companion_jobs: Count,
   together: Count,
   came_back: Count,  // Those of `together` in which the companion was bought on a later trip.
+
+  // The jobs that had a single part type.
+  all_alone: Count,
+  trigger_alone: Count,
+  companion_alone: Count,
 }
   where came_back <= together
-    and together <= companion_jobs
-    and together <= trigger_jobs
+    and together + companion_alone <= companion_jobs
+    and together + trigger_alone <= trigger_jobs
     and trigger_jobs > 0
     and trigger_jobs + companion_jobs - together <= all_jobs
+    and trigger_jobs - trigger_alone + companion_jobs - companion_alone - together
+      <= all_jobs - all_alone
 
 // Weighted jobs with the companion, for each thousand jobs with the trigger.
 pub fn Evidence.score(self) -> Int {
@@ -38,6 +45,14 @@ pub fn Evidence.score(self) -> Int {
 // Whether the companion is at least twice as common in jobs with the trigger as in those without.
 fn Evidence.is_strong(self) -> Bool {
   @together * (@all_jobs - @trigger_jobs) >= 2 * (@companion_jobs - @together) * @trigger_jobs
+}
+
+// Whether that's still so among jobs with several types. Where most sales are of one item,
+// something that goes with every real repair is strong for them all.
+fn Evidence.is_specific(self) -> Bool {
+  with_trigger = @trigger_jobs - @trigger_alone
+  without_trigger = @all_jobs - @all_alone - with_trigger
+  @together * without_trigger >= 2 * (@companion_jobs - @companion_alone - @together) * with_trigger
 }
 
 // Whether the pair is at least four standard deviations more common than independent types would
@@ -58,7 +73,13 @@ pub fn Evidence.is_beyond_chance(self) -> Bool {
     2 * (@companion_jobs - @together) <= @all_jobs - @trigger_jobs
   }
 
-  @together >= min_together and @is_strong() and @is_significant()
+  // Nor if it's in most of the other jobs that have several types.
+  claim if result {
+    2 * (@companion_jobs - @companion_alone - @together)
+      <= @all_jobs - @all_alone - (@trigger_jobs - @trigger_alone)
+  }
+
+  @together >= min_together and @is_strong() and @is_specific() and @is_significant()
 }
 
 // With a thousand jobs or fewer for the trigger, a single comeback shows in the score.

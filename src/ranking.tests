@@ -11,6 +11,9 @@ fn with_pump(
     companion_jobs: together + elsewhere,
     together,
     came_back,
+    all_alone: 0,
+    trigger_alone: 0,
+    companion_alone: 0,
   }
 
   Candidate { trigger: "pump", companion, evidence }
@@ -63,7 +66,16 @@ test "a link has to double the companion's rate" {
 }
 
 fn always_together(together: Count, all_jobs: Count) -> Evidence {
-  Evidence { all_jobs, trigger_jobs: together, companion_jobs: together, together, came_back: 0 }
+  Evidence {
+    all_jobs,
+    trigger_jobs: together,
+    companion_jobs: together,
+    together,
+    came_back: 0,
+    all_alone: 0,
+    trigger_alone: 0,
+    companion_alone: 0,
+  }
 }
 
 test "a few jobs prove nothing, and nor do jobs that are all alike" {

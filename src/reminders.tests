@@ -44,7 +44,8 @@ test "counter staff see why, and strangers see nothing" {
     expect scenarios.anonymous().get(path).status() == 401
     expect shop.hire(:counter).get(path).json_at("reminders.0")
       == `{"part_type":"gasket","name":"GASKET","because_of":"pump","score":1800,"evidence":`
-        + `{"all_jobs":30,"trigger_jobs":10,"companion_jobs":10,"together":10,"came_back":4},`
+        + `{"all_jobs":30,"trigger_jobs":10,"companion_jobs":10,"together":10,"came_back":4,`
+        + `"all_alone":0,"trigger_alone":0,"companion_alone":0},`
         + `"parts":[{"sku":"gasket-1","name":"A part"}]}`
   })
 }
@@ -94,5 +95,18 @@ test "what a customer has already bought for this job counts as in the basket" {
     expect suggested("vehicle=f150&sku=gasket-2&customer=ann") == "coolant-2 pump-2"
     scenarios.wait(61m)
     expect suggested("vehicle=civic&sku=gasket-1&customer=ann") == "coolant-1 pump-1"
+  })
+}
+
+test "many one-item sales don't make an item that goes with every repair look linked to one" {
+  var sales = List.filled_by(60, i => receipt("w{i}", "w{i}", 9h, "wiper-1"))
+  for i in 0..10 {
+    sales.push(receipt("p{i}", "p{i}", 9h, "pump-1 gasket-1 towel-1"))
+    sales.push(receipt("b{i}", "b{i}", 9h, "belt-1 hose-1 towel-1"))
+  }
+
+  shop.with_catalog(() => {
+    load("receipts", sales)
+    expect suggested("vehicle=civic&sku=pump-1") == "gasket-1"
   })
 }
