@@ -74,3 +74,11 @@ test "whatever fails during a load, sending it again gives the right counts" {
     expect counts() == "gasket pump 1 0, pump gasket 1 1" and total() == "1"
   })
 }
+
+test "correcting a part's type moves its counts" {
+  with_catalog(() => {
+    load("receipts", [receipt("a", "ann", 9h, "pump-1"), receipt("b", "ann", 15h, "hose-1")])
+    load("parts", [shop.Part { sku: "hose-1", part_type: "gasket" }])
+    expect counts() == "gasket pump 1 0, pump gasket 1 1" and total() == "1"
+  })
+}

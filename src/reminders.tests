@@ -110,3 +110,15 @@ test "many one-item sales don't make an item that goes with every repair look li
     expect suggested("vehicle=civic&sku=pump-1") == "gasket-1"
   })
 }
+
+test "a reminder lists the first ten parts that fit" {
+  with_history(() => {
+    load("parts", List.filled_by(10, i => shop.Part {
+      sku: "a{i}",
+      part_type: "coolant",
+      is_universal: true,
+    }))
+
+    expect suggested("vehicle=civic&sku=pump-1&sku=gasket-1") == "a0 a1 a2 a3 a4 a5 a6 a7 a8 a9"
+  })
+}
