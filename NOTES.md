@@ -9,6 +9,8 @@ SPEC.md is silent on these. Each has the answer that the program gives today.
 - **Is an exchanged part a forgotten one?** No. If the wrong gasket is bought with the pump and
   swapped later, the job has a gasket from its first trip.
 - **What if only some units are returned?** The part counts as long as one unit is kept.
+- **Is every job a repair?** One with more than 50 part types is taken for a garage's stock order. It
+  can be looked up, but isn't learned from or reported.
 - **May a manager see other branches?** Yes, all of them. What's learned is shared by all branches too.
 
 ## Rules that must always hold
@@ -20,3 +22,20 @@ SPEC.md is silent on these. Each has the answer that the program gives today.
 5. A part that was returned doesn't count.
 6. A part that customers came back for ranks above one that sells as often but isn't forgotten.
 7. A job never mixes two customers or two vehicles.
+
+## Other rules
+- A receipt joins its customer's open job for the same vehicle. If just one of the two names a vehicle,
+  they're matched only when the customer has no other open job.
+- A receipt that's returned in full is in no job, and isn't a trip.
+- A job counts toward the branch and the date of its first receipt, wherever the customer came back to.
+- The report leaves out types and branches with nothing forgotten, and its ties go by the type's code.
+- A tie between reminders goes to the one with more comebacks, and then by the type's code.
+- A reminder lists the first ten parts that fit, by SKU. With no vehicle, or one that has no
+  fitments, only universal parts fit.
+- A catalog item that's sent again replaces the old one. Changing a part's type also changes its past sales.
+- A receipt or a return can't be changed: other contents under its id get 409. To void a receipt, return it.
+- An unknown SKU or part type gets 422, as does a return of what its receipt didn't sell. Returning
+  more than was kept gets 409, and the same key twice in one batch gets 400.
+- Codes and ids are compared exactly, and have 1 to 100 bytes with no space at either end. A name has
+  up to 200 characters, a receipt or a basket up to 1,000 lines, and a line up to a million units.
+- Loads take turns, and one may take ten minutes including its wait. Reminders and reports don't wait for them.

@@ -1,5 +1,9 @@
 // A counter service that learns which parts belong to the same repair. Any number of copies can
 // share the database. database.stet has the tables, and access.stet says who may do what.
+//
+// catalog.stet, receipts.stet and returns.stet load the store's data. In the same transaction,
+// learning.stet regroups the sales by the rules in jobs.stet, and pairs.stet updates the counts.
+// reminders.stet picks from those by the rules in ranking.stet, and reports.stet reads the jobs.
 
 import cores
 import keys
