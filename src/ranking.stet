@@ -44,12 +44,16 @@ pub fn Evidence.score(self) -> Int {
 
 // Whether the companion is at least twice as common in jobs with the trigger as in those without.
 fn Evidence.is_strong(self) -> Bool {
+  claim result == doubles(@cells())
+
   @together * (@all_jobs - @trigger_jobs) >= 2 * (@companion_jobs - @together) * @trigger_jobs
 }
 
 // Whether that's still so among jobs with several types. Where most sales are of one item,
 // something that goes with every real repair is strong for them all.
 fn Evidence.is_specific(self) -> Bool {
+  claim result == doubles(@cells_with_several_types())
+
   with_trigger = @trigger_jobs - @trigger_alone
   without_trigger = @all_jobs - @all_alone - with_trigger
   @together * without_trigger >= 2 * (@companion_jobs - @companion_alone - @together) * with_trigger
@@ -58,15 +62,72 @@ fn Evidence.is_specific(self) -> Bool {
 // Whether the pair is at least four standard deviations more common than independent types would
 // be, which is a chi-squared of 16. The bar is high because a store has many thousands of pairs.
 fn Evidence.is_significant(self) -> Bool {
+  claim result == is_four_deviations_above(@cells())
+
   excess: i128 = @together * @all_jobs - @trigger_jobs * @companion_jobs
   trigger_spread: i128 = @trigger_jobs * (@all_jobs - @trigger_jobs)
   companion_spread: i128 = @companion_jobs * (@all_jobs - @companion_jobs)
   least_square = (16 * trigger_spread * companion_spread + @all_jobs - 1) / @all_jobs  // rounded up
+  spec cells = @cells()
+  prove excess == cells.both * cells.neither - cells.only_trigger * cells.only_companion
+  prove trigger_spread == (cells.both + cells.only_trigger) * (cells.only_companion + cells.neither)
+  prove companion_spread
+    == (cells.both + cells.only_companion) * (cells.only_trigger + cells.neither)
+  proof rounding_up_is_exact(excess * excess, 16 * trigger_spread * companion_spread, @all_jobs)
   excess > 0 and excess * excess >= least_square
+}
+
+proof fn rounding_up_is_exact(n: Int, bound: Int, divisor: Int) {
+  require bound >= 0, divisor > 0
+  claim (n >= (bound + divisor - 1) / divisor) == (divisor * n >= bound)
+}
+
+// Jobs in a two-by-two table, by which of the two types they have. The claims state the link in
+// this textbook form, with numbers of their own, so that they share nothing with the code above.
+spec data Cells { both: Int, only_trigger: Int, only_companion: Int, neither: Int }
+
+spec fn Evidence.cells(self) -> Cells {
+  Cells {
+    both: @together,
+    only_trigger: @trigger_jobs - @together,
+    only_companion: @companion_jobs - @together,
+    neither: @all_jobs - @trigger_jobs - @companion_jobs + @together,
+  }
+}
+
+spec fn Evidence.cells_with_several_types(self) -> Cells {
+  all = @cells()
+  Cells {
+    both: all.both,
+    only_trigger: all.only_trigger - @trigger_alone,
+    only_companion: all.only_companion - @companion_alone,
+    neither: all.neither - (@all_alone - @trigger_alone - @companion_alone),
+  }
+}
+
+spec fn doubles(cells: Cells) -> Bool {
+  Cells { both: a, only_trigger: b, only_companion: c, neither: d } = cells
+  a * (c + d) >= 2 * c * (a + b)
+}
+
+spec fn is_four_deviations_above(cells: Cells) -> Bool {
+  Cells { both: a, only_trigger: b, only_companion: c, neither: d } = cells
+  excess = a * d - b * c
+  excess > 0
+    and (a + b + c + d) * (excess * excess) >= 4 * 4 * ((a + b) * (c + d)) * ((a + c) * (b + d))
+}
+
+pub spec fn Evidence.is_linked(self) -> Bool {
+  @together >= 5
+    and doubles(@cells())
+    and doubles(@cells_with_several_types())
+    and is_four_deviations_above(@cells())
 }
 
 // Comebacks have no say here, so that they can't make a coincidence look like a link.
 pub fn Evidence.is_beyond_chance(self) -> Bool {
+  claim result == @is_linked()
+
   // A companion is never linked if it sells as well without the trigger, or is in most other jobs.
   claim if result { @together * @all_jobs > @companion_jobs * @trigger_jobs }
   claim if result {
@@ -79,7 +140,26 @@ pub fn Evidence.is_beyond_chance(self) -> Bool {
       <= @all_jobs - @all_alone - (@trigger_jobs - @trigger_alone)
   }
 
+  proof doubling_rules_out_most(@cells())
+  proof doubling_rules_out_most(@cells_with_several_types())
   @together >= min_together and @is_strong() and @is_specific() and @is_significant()
+}
+
+proof fn doubling_rules_out_most(cells: Cells) {
+  require cells.only_trigger >= 0, cells.only_companion >= 0
+  claim if cells.both > 0 and doubles(cells) { cells.only_companion <= cells.neither }
+}
+
+// Types that only ever sell together are linked, given five such jobs and eleven others.
+pub proof fn a_kit_is_linked(kit: Evidence) {
+  require kit.trigger_jobs == kit.together and kit.companion_jobs == kit.together
+  require 5 <= kit.together <= kit.all_jobs - 11
+
+  claim kit.is_linked()
+
+  spec excess = kit.together * (kit.all_jobs - kit.together)
+  prove excess > 0
+  mul_monotonic(16, kit.all_jobs, excess * excess)
 }
 
 // With a thousand jobs or fewer for the trigger, a single comeback shows in the score.
