@@ -39,6 +39,8 @@ pub data Evidence is Json, Row {
 
 // Weighted jobs with the companion, for each thousand jobs with the trigger.
 pub fn Evidence.score(self) -> Int {
+  claim result == 1000 * (@together + 2 * @came_back) / @trigger_jobs
+
   (@together - @came_back + @came_back * comeback_weight) * 1000 / @trigger_jobs
 }
 
@@ -173,11 +175,28 @@ pub proof fn comebacks_raise_the_score(usual: Evidence, forgotten: Evidence) {
 
 pub data Candidate is Row { trigger: Text, companion: Text, evidence: Evidence }
 
+spec fn Candidate.qualifies(self, basket: Set<Text>, fitting: Set<Text>) -> Bool {
+  fitting.has(@companion)
+    and not basket.has(@companion)
+    and @evidence.is_linked()
+    and @evidence.score() >= 100
+}
+
 fn Candidate.is_eligible(self, basket: Set<Text>, fitting: Set<Text>) -> Bool {
+  claim result == @qualifies(basket, fitting)
+
   fitting.has(@companion)
     and not basket.has(@companion)
     and @evidence.is_beyond_chance()
     and @evidence.score() >= min_score
+}
+
+// The order of reminders is by score, then by comebacks, and then by the type's code.
+spec fn Candidate.outranks(self, other: Candidate) -> Bool {
+  (ours, theirs) = (@evidence, other.evidence)
+  if ours.score() != theirs.score() { return ours.score() > theirs.score() }
+  if ours.came_back != theirs.came_back { return ours.came_back > theirs.came_back }
+  @companion < other.companion
 }
 
 // Picks the reminders, best first. `basket` has the types being bought, and `fitting` has the types
@@ -192,16 +211,26 @@ pub fn choose(candidates: [Candidate], basket: Set<Text>, fitting: Set<Text>) ->
     candidates.has(chosen) and chosen.evidence.is_beyond_chance()
   }
 
+  claim every chosen in result { chosen.evidence.score() >= 100 }
   claim every i in 0..result.size {
     every j in 0..i { result[i].companion != result[j].companion }
   }
 
   // An eligible type is only left out for three that score at least as well.
   claim every candidate in candidates {
-    if candidate.is_eligible(basket, fitting) and not has_type(result, candidate.companion) {
+    if candidate.qualifies(basket, fitting) and not has_type(result, candidate.companion) {
       result.size == 3
         and every chosen in result { chosen.evidence.score() >= candidate.evidence.score() }
     }
+  }
+
+  // They're in order, and each is the best candidate whose type doesn't have an earlier place.
+  claim every i in 0..result.size {
+    every j in 0..i { result[j].outranks(result[i]) }
+  }
+
+  claim every candidate in candidates {
+    if candidate.qualifies(basket, fitting) { is_never_passed_over(candidate, result) }
   }
 
   eligible = candidates.filter(candidate => candidate.is_eligible(basket, fitting))
@@ -212,11 +241,52 @@ pub fn choose(candidates: [Candidate], basket: Set<Text>, fitting: Set<Text>) ->
         or every chosen in picked { chosen.evidence.score() >= candidate.evidence.score() }
     }
 
+    invariant every candidate in eligible { is_never_passed_over(candidate, picked) }
+    invariant every chosen in picked { eligible.has(chosen) }
+    invariant every i in 0..picked.size {
+      every j in 0..i { picked[j].outranks(picked[i]) }
+    }
+
     left = eligible.filter(candidate => not has_type(picked, candidate.companion))
     picked.push(best_of(left) else break)
   }
 
   picked
+}
+
+spec fn is_never_passed_over(candidate: Candidate, picked: [Candidate]) -> Bool {
+  every i in 0..picked.size {
+    if candidate.outranks(picked[i]) {
+      any j in 0..i { picked[j].companion == candidate.companion }
+    }
+  }
+}
+
+// Of two linked types that sell equally often with the basket's, the one with more comebacks has
+// the earlier place. That's so however many jobs there are, even if their scores round to the same.
+pub proof fn comebacks_rank_first(
+  candidates: [Candidate],
+  basket: Set<Text>,
+  fitting: Set<Text>,
+  usual: Candidate,
+  forgotten: Candidate,
+) {
+  require candidates.has(forgotten), forgotten.evidence.is_linked()
+  require fitting.has(forgotten.companion), not basket.has(forgotten.companion)
+  require forgotten.evidence.trigger_jobs == usual.evidence.trigger_jobs
+  require forgotten.evidence.together == usual.evidence.together
+  require forgotten.evidence.came_back > usual.evidence.came_back
+
+  claim if choose(candidates, basket, fitting) returns chosen {
+    every i in 0..chosen.size {
+      if chosen[i] == usual {
+        any j in 0..i { chosen[j].companion == forgotten.companion }
+      }
+    }
+  }
+
+  comebacks_raise_the_score(usual.evidence, forgotten.evidence)
+  prove forgotten.outranks(usual)
 }
 
 fn has_type(picked: [Candidate], part_type: Str) -> Bool {
@@ -229,6 +299,10 @@ fn best_of(candidates: [Candidate]) -> Candidate? {
   claim if result is some(best) {
     candidates.has(best)
       and every other in candidates { best.evidence.score() >= other.evidence.score() }
+  }
+
+  claim if result is some(best) {
+    every other in candidates { not other.outranks(best) }
   }
 
   candidates.min_by(

@@ -50,6 +50,16 @@ test "a comeback counts three times" {
   expect chosen([with_pump("belt", 50), gasket, with_pump("hose", 51)]) == "hose gasket belt"
 }
 
+test "a single comeback wins, even where it's too few to show in the score" {
+  usual = Evidence { ..always_together(5000, 100_000), trigger_jobs: 10_000 }
+  forgotten = Evidence { ..usual, came_back: 1 }
+  expect usual.score() == forgotten.score()
+  expect chosen([
+    Candidate { trigger: "pump", companion: "belt", evidence: usual },
+    Candidate { trigger: "pump", companion: "gasket", evidence: forgotten },
+  ]) == "gasket belt"
+}
+
 test "a rare companion is only worth a reminder if people come back for it" {
   expect chosen([with_pump("belt", 9), with_pump("hose", 10), with_pump("seal", 5, came_back: 3)])
     == "seal hose"
