@@ -30,6 +30,7 @@ pub type Job { pub readonly sales: List<Sale>, pub readonly vehicle: Text? } whe
   claim every sale in @sales { sale.vehicle is none or sale.vehicle == @vehicle }
   claim @sales[0].customer is not none or @sales.size == 1
   claim every sale in @sales { 0s <= sale.sold_at - @sales[0].sold_at <= 72h }
+  claim any sale in @sales { sale.vehicle == @vehicle }
 
 pub fn Job.new(take first: Sale) -> Job { Job { vehicle: first.vehicle, sales: [first] } }
 
@@ -52,12 +53,38 @@ pub fn Job.add(edit self, take sale: Sale) {
   @sales.push(sale)
 }
 
+spec fn are_in_order(jobs: [Job]) -> Bool {
+  every i in 0..jobs.size {
+    every j in 0..i { jobs[j].started_at() <= jobs[i].started_at() }
+  }
+}
+
+// Whether a purchase belongs in the job at `index`. If just one of the two names a vehicle, they're
+// only matched when no other job is open.
+spec fn continues(jobs: [Job], index: Int, customer: Text?, vehicle: Text?, at: Moment) -> Bool {
+  job = jobs.get(index) else return false
+  if customer is none or customer != job.sales[0].customer { return false }
+  if not (0s <= at - job.sales[0].sold_at <= 72h) { return false }
+  if vehicle == job.vehicle { return true }
+
+  (vehicle is none or job.vehicle is none)
+    and every other in 0..jobs.size { other == index or at - jobs[other].sales[0].sold_at > 72h }
+}
+
 // Finds the job that a purchase continues, among one customer's jobs in the order that they
-// started. If the purchase or the job names no vehicle, they're only matched when no other job is
-// open.
+// started.
 pub fn find_open(jobs: [Job], customer: Text?, vehicle: Text?, at: Moment) -> Size? {
   claim if result is some(index) {
     index < jobs.size and jobs[index].accepts(customer, vehicle, at)
+  }
+
+  // It's the first such job, and is none only if there isn't one.
+  claim if are_in_order(jobs) and result is some(index) {
+    continues(jobs, index, customer, vehicle, at)
+  }
+
+  claim if are_in_order(jobs) {
+    every index in 0..(result else jobs.size) { not continues(jobs, index, customer, vehicle, at) }
   }
 
   last_closed = jobs.find_last_where(job => at - job.started_at() > window) else -1
@@ -72,6 +99,28 @@ pub fn find_open(jobs: [Job], customer: Text?, vehicle: Text?, at: Moment) -> Si
   none
 }
 
+// Whether `after` is `before` with the sale at the end of the first job that it continues, or else
+// in a new one.
+spec fn is_placed(before: [Job], sale: Sale, after: [Job]) -> Bool {
+  any home in 0..=before.size { is_placed_at(before, sale, after, home) }
+}
+
+spec fn is_placed_at(before: [Job], sale: Sale, after: [Job], home: Int) -> Bool {
+  if not (0 <= home <= before.size and after.size == max(before.size, home + 1)) { return false }
+  is_added = if home < before.size {
+    continues(before, home, sale.customer, sale.vehicle, sale.sold_at)
+      and after[home].sales == before[home].sales + [sale]
+  } else {
+    after[home].sales == [sale]
+  }
+
+  is_added
+    and every index in 0..home {
+      not continues(before, index, sale.customer, sale.vehicle, sale.sold_at)
+    }
+    and every index in 0..before.size { index == home or after[index] == before[index] }
+}
+
 // Puts a customer's next sale in one of their jobs, or in a new one. A sale that was returned in
 // full is left out, so that it can't start a job or be a first trip.
 pub fn place(edit jobs: List<Job>, sale: Sale) {
@@ -81,10 +130,34 @@ pub fn place(edit jobs: List<Job>, sale: Sale) {
     jobs.sum(job => job.sales.size) == (old jobs).sum(job => job.sales.size) + 1
   }
 
+  claim if are_in_order(old jobs) and sale.lines.any(line => line.returned < line.bought) {
+    is_placed(old jobs, sale, jobs)
+  }
+
+  // Sales that are placed in order of time keep the jobs in order.
+  claim if are_in_order(old jobs) and (old jobs).all(job => job.started_at() <= sale.sold_at) {
+    are_in_order(jobs) and jobs.all(job => job.started_at() <= sale.sold_at)
+  }
+
+  // A customer who is back for the same vehicle within 72 hours never starts another job.
+  claim every job in old jobs {
+    if are_in_order(old jobs)
+        and sale.customer is not none
+        and (sale.customer, sale.vehicle) == (job.sales[0].customer, job.vehicle)
+        and 0s <= sale.sold_at - job.sales[0].sold_at <= 72h {
+      jobs.size == (old jobs).size
+    }
+  }
+
   if not sale.lines.any(line => line.is_kept()) { return }
-  match find_open(jobs, sale.customer, sale.vehicle, sale.sold_at) {
+  home = find_open(jobs, sale.customer, sale.vehicle, sale.sold_at)
+  match home {
     some(index) => jobs[index].add(sale)
     none => jobs.push(Job.new(sale))
+  }
+
+  prove if are_in_order(old jobs) {
+    is_placed_at(old jobs, sale, jobs, home else (old jobs).size)
   }
 }
 
