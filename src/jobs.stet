@@ -179,10 +179,37 @@ pub fn Job.kept_types(self) -> Set<Text> {
   kept
 }
 
+// One more than the number of gaps of over half an hour, up to the sale at `index`.
+spec fn Job.trip_of(self, index: Int) -> Int {
+  if not (0 < index < @sales.size) { return 1 }
+  was_away = @sales[index].sold_at - @sales[index - 1].sold_at > 30m
+  @trip_of(index - 1) + if was_away { 1 } else { 0 }
+}
+
+spec fn Sale.has_type(self, part_type: Text) -> Bool {
+  any line in @lines { line.part_type == part_type }
+}
+
+spec fn Job.first_bought_at(self, index: Int, part_type: Text) -> Bool {
+  0 <= index < @sales.size
+    and @sales[index].has_type(part_type)
+    and every earlier in 0..index { not @sales[earlier].has_type(part_type) }
+}
+
 // Each part type that counts in this job, with the trip on which it was first bought, from 1. A
 // part that was exchanged for another of its type has the earlier trip, since nobody forgot it.
 pub fn Job.trips_by_type(self) -> Map<Text, Int> {
   claim every part_type: Text { result.has(part_type) == @kept_types().has(part_type) }
+  claim every part_type, trip in result {
+    any index in 0..@sales.size {
+      @first_bought_at(index, part_type) and trip == @trip_of(index)
+    }
+  }
+
+  // Nothing on the first receipt is taken for forgotten, however often it's bought again.
+  claim every part_type, trip in result {
+    if @sales[0].has_type(part_type) { trip == 1 }
+  }
 
   var trips = Map<Text, Int>(), trip = 1
   for index, sale in @sales {
@@ -190,8 +217,17 @@ pub fn Job.trips_by_type(self) -> Map<Text, Int> {
       every line in earlier.lines { trips.has(line.part_type) }
     }
 
+    invariant trip == @trip_of(index - 1)
+    invariant every part_type, first_trip in trips {
+      any first in 0..@sales.size {
+        @first_bought_at(first, part_type) and first_trip == @trip_of(first)
+      }
+    }
+
     if index > 0 and sale.sold_at - @sales[index - 1].sold_at > same_trip { trip += 1 }
     for line in sale.lines {
+      prove trip == @trip_of(index)
+      prove trips.has(line.part_type) or @first_bought_at(index, line.part_type)
       if not trips.has(line.part_type) { trips[line.part_type] = trip }
     }
   }
