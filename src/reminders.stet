@@ -18,7 +18,24 @@ const max_parts_shown = 10
 type Skus = List<Code> where 1 <= it.size <= 1000
 data Basket is http.Query { sku: Skus, vehicle: Code?, customer: Code? }
 
-data Part is Json, Row { sku: Text, name: Text }
+// A part comes with the catalog's reason for offering it, so that a slip in the SQL can be caught.
+data Part is Row {
+  sku: Text,
+  name: Text,
+  part_type: Text = "",
+  is_universal: Bool = false,
+  listed_for: Text?,  // The vehicle in the fitment that found it.
+}
+
+Part is Json {
+  skip part_type
+  skip is_universal
+  skip listed_for
+}
+
+fn Part.fits(self, vehicle: Text?) -> Bool {
+  @is_universal or (vehicle is not none and @listed_for == vehicle)
+}
 
 data Reminder is Json {
   part_type: Text,
@@ -31,13 +48,79 @@ data Reminder is Json {
 
 data Reminders is Json { reminders: List<Reminder> }
 
+spec fn Reminders.offers(self, part_type: Text) -> Bool {
+  any reminder in @reminders { reminder.part_type == part_type }
+}
+
+// It lists some parts, and each is of its type, and is universal or has a fitment for the vehicle.
+spec fn Reminder.suits(self, vehicle: Text?) -> Bool {
+  @parts.size > 0 and every part in @parts {
+    part.part_type == @part_type
+      and (part.is_universal or (vehicle is some(code) and part.listed_for == code))
+  }
+}
+
+spec fn Reminder.shows(self, chosen: Candidate) -> Bool {
+  @part_type == chosen.companion and @because_of == chosen.trigger and @evidence == chosen.evidence
+}
+
 fn remind(_: SignedIn<Text>, edit tx: Tx, basket: Basket) -> Reminders {
-  types = types_of(edit tx, basket.sku).union(already_bought(edit tx, basket))
+  claim if succeeds { result.reminders.size <= 3 }
+  claim if succeeds {
+    result.reminders.all(reminder => reminder.suits(basket.vehicle))
+  }
+
+  // None has the type of a SKU in the basket, or of a part that was kept from the open job.
+  claim if succeeds {
+    any look_up(_, _) returned parts {
+      every sku in basket.sku {
+        any part in parts { part.sku == sku and not result.offers(part.part_type) }
+      }
+    }
+  }
+
+  claim if succeeds and basket.customer is some(customer) {
+    any history.open_job(_, buyer, vehicle, _) returned open {
+      buyer == customer
+        and vehicle == basket.vehicle
+        and if open is some(job) {
+          every part_type in job.kept_types() { not result.offers(part_type) }
+        }
+    }
+  }
+
+  in_basket = types_of(basket.sku, look_up(edit tx, basket.sku))
+  types = in_basket.union(already_bought(edit tx, basket))
+  reminders_for(edit tx, types, basket.vehicle)
+}
+
+fn reminders_for(edit tx: Tx, types: Set<Text>, vehicle: Text?) -> Reminders {
+  claim if succeeds { result.reminders.size <= 3 }
+  claim if succeeds {
+    every reminder in result.reminders {
+      reminder.suits(vehicle) and not types.has(reminder.part_type)
+    }
+  }
+
+  // The reply has just what was chosen, in its order, so what's proved of `choose` holds of it.
+  claim if succeeds {
+    any ranking.choose(_, _, _) returned chosen {
+      result.reminders.size == chosen.size
+        and every index, reminder in result.reminders { reminder.shows(chosen[index]) }
+    }
+  }
+
   candidates = pairs.candidates(edit tx, types.keys())
-  fitting = fitting_types(edit tx, basket.vehicle, candidates.map(candidate => candidate.companion))
+  fitting = fitting_types(edit tx, vehicle, candidates.map(candidate => candidate.companion))
+  best = ranking.choose(candidates, types, fitting)
   var reminders = List<Reminder>()
-  for chosen in ranking.choose(candidates, types, fitting) {
-    reminders.push(reminder_for(edit tx, chosen, basket.vehicle))
+  for done, chosen in best {
+    invariant reminders.size == done
+    invariant every index, reminder in reminders {
+      reminder.shows(best[index]) and reminder.suits(vehicle)
+    }
+
+    reminders.push(reminder_for(edit tx, chosen, vehicle))
   }
 
   Reminders { reminders }
@@ -50,9 +133,22 @@ fn already_bought(edit tx: Tx, basket: Basket) -> Set<Text> {
   job.kept_types()
 }
 
+data TypedSku is Row { sku: Text, part_type: Text }
+
+fn look_up(edit tx: Tx, skus: [Code]) -> List<TypedSku> {
+  tx.all<TypedSku>("select sku, part_type from {access.parts()} where sku = any({skus})")
+}
+
 // An unknown SKU is refused, since it could be of the very type that would be suggested.
-fn types_of(edit tx: Tx, skus: [Code]) -> Set<Text> {
-  rows = tx.all<TypedSku>("select sku, part_type from {access.parts()} where sku = any({skus})")
+fn types_of(skus: [Code], rows: [TypedSku]) -> Set<Text> {
+  claim succeeds == every sku in skus {
+    any part in rows { part.sku == sku }
+  }
+
+  claim if succeeds {
+    every part in rows { result.has(part.part_type) }
+  }
+
   loaded: Set<Text> = Set.of(rows.map(part => part.sku))
   if skus.find_where(sku => not loaded.has(sku)) is some(index) {
     fail inputs.not_loaded("sku[{index}]")
@@ -61,15 +157,12 @@ fn types_of(edit tx: Tx, skus: [Code]) -> Set<Text> {
   Set.of(rows.map(part => part.part_type))
 }
 
-data TypedSku is Row { sku: Text, part_type: Text }
-data FittingPart is Row { sku: Text, part_type: Text, name: Text }
-
 // With no vehicle, only universal parts are known to fit.
-fn parts_that_fit(vehicle: Text?) -> sql.Rows<FittingPart> {
+fn parts_that_fit(vehicle: Text?) -> sql.Rows<Part> {
   """
-    select sku, part_type, name from {access.parts()} where is_universal
+    select part.*, null as listed_for from {access.parts()} where is_universal
     union all
-    select sku, part_type, name from {access.parts()} join {access.fitments()} using (sku)
+    select part.*, vehicle from {access.parts()} join {access.fitments()} using (sku)
     where vehicle = {vehicle} and not is_universal
     """
 }
@@ -81,13 +174,19 @@ fn fitting_types(edit tx: Tx, vehicle: Text?, types: [Text]) -> Set<Text> {
 }
 
 fn reminder_for(edit tx: Tx, chosen: Candidate, vehicle: Text?) -> Reminder {
+  claim if succeeds { result.shows(chosen) and result.suits(vehicle) }
+
   part_type = chosen.companion
   name =
     row.required(tx.one<Text>("select name from {access.part_types()} where code = {part_type}"))
   parts = tx.all<Part>("""
-    select sku, name from {parts_that_fit(vehicle)} fitting where part_type = {part_type}
+    select * from {parts_that_fit(vehicle)} fitting where part_type = {part_type}
     order by sku limit {max_parts_shown}
     """)
+  if parts.is_empty() or parts.any(part => part.part_type != part_type or not part.fits(vehicle)) {
+    panic("a chosen type has parts that fit, and the query finds only those")
+  }
+
   evidence = chosen.evidence
   Reminder { part_type, name, because_of: chosen.trigger, score: evidence.score(), evidence, parts }
 }
