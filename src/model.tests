@@ -1,9 +1,10 @@
 // Compares the server with a slow model, which shares none of its code and works everything out
 // from the whole history. The server gets that history shuffled, in batches, and with repeats.
+import json { Json }
 import keys
 import random { Rng }
 import server/scenarios
-import ./shop { Receipt, Return, admin, load, stored }
+import ./shop { Part, Receipt, Return, admin, load, stored }
 
 with scenarios
 with Keys, keys.KeyChecks = shop.test_keys()
@@ -12,15 +13,24 @@ const types: List<Text> = ["belt", "coolant", "gasket", "hose", "pump", "towel",
 
 // ## The model
 
-data Store { receipts: List<Receipt> = [], returns: List<Return> = [] }
+data Store {
+  parts: Map<Text, Part> = Map(),
+  fitments: Set<(Text, Text)> = Set(),  // Each is a SKU and a vehicle.
+  receipts: List<Receipt> = [],
+  returns: List<Return> = [],
+}
 
-fn units(lines: [shop.Line], part_type: Str) -> Int {
-  lines.filter(line => line.sku.starts_with(part_type)).sum(line => line.quantity)
+fn Store.units(self, lines: [shop.Line], part_type: Str) -> Int {
+  lines.filter(line => @parts[line.sku].part_type == part_type).sum(line => line.quantity)
 }
 
 fn Store.kept(self, receipt: Receipt, part_type: Str) -> Bool {
   refunds = @returns.filter(refund => refund.receipt == receipt.id)
-  units(receipt.lines, part_type) > refunds.sum(refund => units(refund.lines, part_type))
+  @units(receipt.lines, part_type) > refunds.sum(refund => @units(refund.lines, part_type))
+}
+
+fn Store.kept_types(self, group: [Receipt]) -> List<Text> {
+  types.filter(part_type => group.any(receipt => @kept(receipt, part_type)))
 }
 
 fn vehicle_of(group: [Receipt]) -> Text? {
@@ -41,11 +51,11 @@ fn group_to_join(groups: [List<Receipt>], receipt: Receipt) -> Int? {
   if receipt.vehicle is none or vehicle_of(groups[only]) is none { only } else { none }
 }
 
-// For each job, the trip of each of its types.
-fn Store.jobs(self) -> List<Map<Text, Int>> {
+// The receipts of each job.
+fn Store.groups(self) -> List<List<Receipt>> {
   var groups = List<List<Receipt>>()
   for receipt in @receipts.sorted_by(each => (each.sold_at, each.id[..])) {
-    if not types.any(part_type => @kept(receipt, part_type)) { continue }
+    if @kept_types([receipt]).is_empty() { continue }
     if group_to_join(groups, receipt) is some(i) {
       groups[i].push(receipt)
     } else {
@@ -53,17 +63,21 @@ fn Store.jobs(self) -> List<Map<Text, Int>> {
     }
   }
 
-  groups.map(group => {
-    kept = types.filter(part_type => group.any(receipt => @kept(receipt, part_type)))
-    Map.of(kept, part_type => (part_type, trip_of(group, part_type)))
-  })
+  groups
 }
 
-fn trip_of(group: [Receipt], part_type: Str) -> Int {
+// The trip of each of a job's types.
+fn Store.trips(self, group: [Receipt]) -> Map<Text, Int> {
+  Map.of(@kept_types(group), part_type => (part_type, @trip_of(group, part_type)))
+}
+
+fn Store.trip_of(self, group: [Receipt], part_type: Str) -> Int {
   first =
-    group.find_where(receipt => units(receipt.lines, part_type) > 0) else panic("it was bought")
+    group.find_where(receipt => @units(receipt.lines, part_type) > 0) else panic("it was bought")
   1 + List.filled_by(first, i => group[i + 1].sold_at - group[i].sold_at).count(gap => gap > 30m)
 }
+
+fn Store.jobs(self) -> List<Map<Text, Int>> { @groups().map(group => @trips(group)) }
 
 // The jobs with both types, and those in which the second came later.
 fn shared(jobs: [Map<Text, Int>], one: Str, other: Str) -> (Int, Int) {
@@ -104,20 +118,65 @@ fn score(jobs: [Map<Text, Int>], one: Str, other: Str) -> Int {
   if is_linked { 1000 * (a + 2 * shared(jobs, one, other).1) / (a + b) } else { 0 }
 }
 
+data Offer is Json { sku: Text }
+data Reminder is Json { part_type: Text, because_of: Text, score: Int, parts: List<Offer> }
+
+fn Store.offers(self, part_type: Str, vehicle: Text?) -> List<Offer> {
+  @parts.values()
+    .filter(part => part.part_type == part_type)
+    .filter(
+      part => part.is_universal or (vehicle is some(code) and @fitments.has((part.sku, code)))
+    )
+    .sorted_by(part => part.sku[..])
+    .map(part => Offer { sku: part.sku })
+}
+
+// The types in a sale, and those of the job that it would join.
+fn Store.basket(self, sale: Receipt) -> List<Text> {
+  own = @receipts.filter(each => each.customer == sale.customer and each.sold_at <= sale.sold_at)
+  groups = Store { ..self, receipts: own }.groups()
+  joined = group_to_join(groups, sale) else return @kept_types([sale])
+  @kept_types(groups[joined] + [sale])
+}
+
 // A tie goes to the type with more comebacks, and then to the first by code.
-fn reminders(jobs: [Map<Text, Int>], first: Str, second: Str) -> List<(Int, Text)> {
-  var scored = List<(Int, Int, Text)>()
-  for other in types {
-    by_trigger = [first, second].map(one => (score(jobs, one, other), shared(jobs, one, other).1))
-    (best, comebacks) = by_trigger.sorted()[1]
-    if other != first and other != second and best >= 100 { scored.push((best, comebacks, other)) }
+fn Store.reminders(self, jobs: [Map<Text, Int>], sale: Receipt) -> List<Reminder> {
+  basket = @basket(sale)
+  var scored = List<(Int, Reminder)>()
+  for other in types.filter(each => not basket.has(each)) {
+    one = basket.sorted_by(each => (-score(jobs, each, other), -shared(jobs, each, other).1))[0]
+    reminder = Reminder {
+      part_type: other,
+      because_of: one,
+      score: score(jobs, one, other),
+      parts: @offers(other, sale.vehicle),
+    }
+
+    if reminder.score >= 100 and not reminder.parts.is_empty() {
+      scored.push((shared(jobs, one, other).1, reminder))
+    }
   }
 
-  scored.sort_by(each => (-each.0, -each.1))
-  scored.first_items(3).map(each => (each.0, each.2))
+  scored.sort_by(each => (-each.1.score, -each.0))
+  scored.first_items(3).map(each => each.1)
 }
 
 // ## Random histories
+
+// This is 2027-02-22, so that a scene begins with some jobs still open, and some receipts ahead of
+// it.
+const first_day = Moment.from_seconds(1_803_254_400)
+
+fn random_type(edit rng: Rng) -> Text { types[rng.below(types.size)] }
+
+fn random_sku(edit rng: Rng, part_type: Str) -> Text {
+  "{part_type}-{if rng.below(12) == 0 { 3 } else { 1 + rng.below(2) }}"
+}
+
+fn random_vehicle(edit rng: Rng) -> Text? {
+  vehicles: List<Text?> = [none, "civic", "civic", "f150"]
+  vehicles[rng.below(4)]
+}
 
 // The times often tie, or are exactly at the end of a trip or of a job.
 fn random_receipt(edit rng: Rng, id: Int) -> Receipt {
@@ -127,17 +186,16 @@ fn random_receipt(edit rng: Rng, id: Int) -> Receipt {
   while lines.is_empty() {
     for part_type in kit.words() {
       if rng.below(3) > 0 {
-        lines.push(shop.Line { sku: "{part_type}-{1 + rng.below(2)}", quantity: 1 + rng.below(2) })
+        lines.push(shop.Line { sku: random_sku(edit rng, part_type), quantity: 1 + rng.below(2) })
       }
     }
   }
 
-  vehicles: List<Text?> = [none, "civic", "civic", "f150"]
   Receipt {
     id: "r{id}",
     customer: if customer < 3 { none } else { "c{customer}" },
-    vehicle: vehicles[rng.below(4)],
-    sold_at: Moment.epoch() + 36h * rng.below(6) + 30m * rng.below(3),
+    vehicle: random_vehicle(edit rng),
+    sold_at: first_day + 36h * rng.below(6) + 30m * rng.below(3),
     lines,
   }
 }
@@ -167,29 +225,97 @@ fn load_more(edit rng: Rng, edit store: Store) {
   load("returns", store.returns.last_items(3))
 }
 
-test "the server's counts and reminders agree with the model's" {
+fn Store.put_part(edit self, part: Part) {
+  load("parts", [part])
+  @parts[part.sku] = part
+}
+
+// Part 3 of each type sells rarely, so that it can change type without blurring the kits.
+fn new_store() -> Store {
+  var store = Store {}
+  for part_type in types {
+    for (sku, vehicle) in [("{part_type}-1", "civic"), ("{part_type}-2", "f150")] {
+      store.parts[sku] = Part { sku, part_type }
+      store.fitments.add((sku, vehicle))
+    }
+
+    store.put_part(Part { sku: "{part_type}-3", part_type })
+  }
+
+  store
+}
+
+// Only the f150's fitments change, so every type goes on fitting the civic.
+fn change_catalog(edit rng: Rng, edit store: Store) {
+  store.put_part(Part {
+    sku: "{random_type(edit rng)}-3",
+    part_type: random_type(edit rng),
+    is_universal: rng.below(3) == 0,
+  })
+
+  (sku, vehicle) = (random_sku(edit rng, random_type(edit rng)), "f150")
+  fits = rng.below(2) == 0
+  load("fitments", [shop.Fitment { sku, vehicle, fits }])
+  if fits { store.fitments.add((sku, vehicle)) } else { store.fitments.swap_remove((sku, vehicle)) }
+}
+
+// ## Comparing them
+
+fn given_reminders(sale: Receipt) -> List<Reminder> {
+  skus = sale.lines.map(line => "sku={line.sku}").join("&")
+  reply =
+    admin().get("/reminders?{skus}&vehicle={sale.vehicle else ""}&customer={sale.customer else ""}")
+  json.decode<List<Reminder>>(reply.json_at("reminders")) catch e { panic("{e}") }
+}
+
+fn sale_now(skus: Str, vehicle: Text?, customer: Text? = none) -> Receipt {
+  Receipt { id: "now", customer, vehicle, sold_at: Clock.now(), lines: shop.lines(skus) }
+}
+
+// Asks about every pair of types, and about a random sale to each customer.
+fn compare_reminders(edit rng: Rng, store: Store) {
+  var sales = List<Receipt>()
+  for index, first in types {
+    for second in types[index..] {
+      for vehicle in ["civic", "f150"] { sales.push(sale_now("{first}-1 {second}-2", vehicle)) }
+    }
+  }
+
+  for customer in 0..40 {
+    sku = random_sku(edit rng, random_type(edit rng))
+    sales.push(sale_now(sku, random_vehicle(edit rng), "c{customer}"))
+  }
+
+  jobs = store.jobs()
+  for sale in sales { expect given_reminders(sale) == store.reminders(jobs, sale) }
+
+  // The history has to be one in which the limit of three, the vehicle and the customer matter.
+  expect store.reminders(jobs, sale_now("pump-1", "civic")).size == 3
+  expect types.any(part_type => store.offers(part_type, "f150").is_empty())
+  expect sales.any(
+    sale => store.reminders(jobs, sale) != store.reminders(jobs, Receipt { ..sale, customer: none })
+  )
+}
+
+fn compare_counts(store: Store) {
+  jobs = store.jobs()
+  expect stored("select * from pair where jobs > 0 order by 1, 2") == pair_counts(jobs)
+  expect stored("select jobs, alone from job_total")
+    == "{jobs.size} {jobs.count(job => job.size == 1)}"
+}
+
+test "the server agrees with the model" {
   set_time_limit(5m)
-  var rng = random.new(each(1, 2, 3, 4)), store = Store {}
+  var rng = random.new(each(1, 2, 3, 4))
   shop.with_catalog(() => {
+    var store = new_store()
     for _ in 0..25 {
       load_more(edit rng, edit store)
-      so_far = store.jobs()
-      expect stored("select * from pair where jobs > 0 order by 1, 2") == pair_counts(so_far)
-      expect stored("select jobs, alone from job_total")
-        == "{so_far.size} {so_far.count(job => job.size == 1)}"
+      compare_counts(store)
+      change_catalog(edit rng, edit store)
+      compare_counts(store)
     }
 
-    jobs = store.jobs()
-    expect reminders(jobs, "pump", "pump").size == 3
-    for index, first in types {
-      for second in types[index..] {
-        reply = admin().get("/reminders?vehicle=civic&sku={first}-1&sku={second}-2")
-        given = List.filled_by(reply.int_at("reminders.size"), i => {
-          (reply.int_at("reminders.{i}.score"), reply.text_at("reminders.{i}.part_type"))
-        })
-
-        expect given == reminders(jobs, first, second)
-      }
-    }
+    compare_reminders(edit rng, store)
   })
 }
