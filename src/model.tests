@@ -1,8 +1,10 @@
 // Compares the server with a slow model, which shares none of its code and works everything out
 // from the whole history. The server gets that history shuffled, in batches, and with repeats.
+import arrays
 import json { Json }
 import keys
 import random { Rng }
+import time { Date }
 import server/scenarios
 import ./shop { Part, Receipt, Return, admin, load, stored }
 
@@ -10,6 +12,7 @@ with scenarios
 with Keys, keys.KeyChecks = shop.test_keys()
 
 const types: List<Text> = ["belt", "coolant", "gasket", "hose", "pump", "towel", "wiper"]
+const branches: List<Text> = ["east", "north", "south"]
 
 // ## The model
 
@@ -161,6 +164,55 @@ fn Store.reminders(self, jobs: [Map<Text, Int>], sale: Receipt) -> List<Reminder
   scored.first_items(3).map(each => each.1)
 }
 
+data JobPart is Json { part_type: Text, trip: Int }
+
+data JobView is Json {
+  branch: Text,
+  vehicle: Text?,
+  started_at: Moment,
+  receipts: List<Text>,
+  parts: List<JobPart>,
+}
+
+fn Store.view(self, group: [Receipt]) -> JobView {
+  JobView {
+    branch: group[0].branch,
+    vehicle: vehicle_of(group),
+    started_at: group[0].sold_at,
+    receipts: group.map(receipt => receipt.id),
+    parts: @trips(group)
+      .map((part_type, trip) => JobPart { part_type, trip })
+      .sorted_by(part => part.trip),
+  }
+}
+
+data Forgotten is Json { part_type: Text, forgotten: Int, jobs: Int }
+data BranchReport is Json { branch: Text, parts: List<Forgotten> }
+data Question { branch: Text?, from: Date?, to: Date?, limit: Size }
+
+fn report(jobs: [JobView], asked: Question) -> List<BranchReport> {
+  counted = jobs
+    .filter(job => asked.branch is none or asked.branch == job.branch)
+    .filter(job => not (asked.from is some(day) and job.started_at < day.start_of_day()))
+    .filter(job => not (asked.to is some(day) and job.started_at >= day.start_of_day() + 24h))
+  branches
+    .map(branch => {
+      bought = counted.filter(job => job.branch == branch).flat_map(job => job.parts)
+      BranchReport { branch, parts: most_forgotten(bought).first_items(asked.limit) }
+    })
+    .filter(each => not each.parts.is_empty())
+}
+
+fn most_forgotten(bought: [JobPart]) -> List<Forgotten> {
+  types
+    .map(part_type => {
+      own = bought.filter(part => part.part_type == part_type)
+      Forgotten { part_type, forgotten: own.count(part => part.trip > 1), jobs: own.size }
+    })
+    .filter(each => each.forgotten > 0)
+    .sorted_by(each => -each.forgotten)
+}
+
 // ## Random histories
 
 // This is 2027-02-22, so that a scene begins with some jobs still open, and some receipts ahead of
@@ -193,6 +245,7 @@ fn random_receipt(edit rng: Rng, id: Int) -> Receipt {
 
   Receipt {
     id: "r{id}",
+    branch: branches[id % 3],
     customer: if customer < 3 { none } else { "c{customer}" },
     vehicle: random_vehicle(edit rng),
     sold_at: first_day + 36h * rng.below(6) + 30m * rng.below(3),
@@ -304,6 +357,42 @@ fn compare_counts(store: Store) {
     == "{jobs.size} {jobs.count(job => job.size == 1)}"
 }
 
+fn compare_jobs(store: Store) {
+  jobs = store.groups().map(group => store.view(group))
+  for receipt in store.receipts {
+    reply = admin().get("/job?receipt={receipt.id}")
+    match jobs.first_where(job => job.receipts.has(receipt.id)) {
+      some(job) => expect json.try_decode<JobView>(reply.body) == job
+      none => expect reply.status() == 404
+    }
+  }
+}
+
+fn given_report(asked: Question) -> List<BranchReport> {
+  [from, to] = arrays.map([asked.from, asked.to], date => date.map(day => day.text()) else "")
+  query = "branch={asked.branch else ""}&from={from}&to={to}&limit={asked.limit}"
+  reply = admin().get("/forgotten?{query}")
+  json.decode<List<BranchReport>>(reply.json_at("branches")) catch e { panic("{e}") }
+}
+
+// Some jobs start at the very moment that the 25th begins, and some just as the 27th is over.
+fn compare_reports(store: Store) {
+  jobs = store.groups().map(group => store.view(group))
+  all = Question { branch: none, from: none, to: none, limit: 10 }
+  (from, to) = (Date.of(2027, 2, 25), Date.of(2027, 2, 27))
+  expect not report(jobs, all).is_empty()
+  for asked in [
+    all,
+    Question { ..all, limit: 1 },
+    Question { ..all, branch: "north" },
+    Question { ..all, from },
+    Question { ..all, to },
+    Question { branch: "south", from, to: from, limit: 2 },
+  ] {
+    expect given_report(asked) == report(jobs, asked)
+  }
+}
+
 test "the server agrees with the model" {
   set_time_limit(5m)
   var rng = random.new(each(1, 2, 3, 4))
@@ -317,5 +406,36 @@ test "the server agrees with the model" {
     }
 
     compare_reminders(edit rng, store)
+    compare_jobs(store)
+    compare_reports(store)
+  })
+}
+
+// A garage buys every 30 hours, so its jobs have three receipts each.
+fn garage_receipt(number: Int) -> Receipt {
+  kits = ["pump-1 hose-3", "gasket-1 hose-3", "belt-1 hose-3", "hose-3"]
+  shop.receipt("g{number}", "garage", 30h * number, kits[number % 4])
+}
+
+// A new type is applied to 1,000 receipts at a time, and here a job has some on both sides of that.
+test "a change that reaches over a thousand receipts gives the model's counts" {
+  set_time_limit(5m)
+  shop.with_catalog(() => {
+    var store = new_store()
+    store.receipts = List.filled_by(1100, index => garage_receipt(index + 1))
+    for batch in store.receipts.chunks(1000) { load("receipts", batch) }
+    store.put_part(Part { sku: "hose-3", part_type: "gasket" })
+    compare_counts(store)
+
+    // An earlier receipt moves the start of every job, and returning it moves them all back.
+    earliest = garage_receipt(0)
+    store.receipts.push(earliest)
+    load("receipts", [earliest])
+    compare_counts(store)
+
+    store.returns.push(Return { id: "r", receipt: earliest.id, lines: earliest.lines })
+    load("returns", store.returns)
+    compare_counts(store)
+    compare_reports(store)
   })
 }
