@@ -1,5 +1,6 @@
 // The tables.
 import server/db
+import server/db_rules
 import server/idempotency_sql
 
 pub type Migrations {}
@@ -129,5 +130,34 @@ pub Migrations is db.Schema {
         create index totals_by_type on pair (trigger) where trigger = companion
         """,
     ),
+    db.step(
+      "index_returns_by_line",
+      "create index concurrently if not exists returns_by_line on return_line (receipt_id, sku)",
+    ),
+
+    // A line's returned units are the sum of its returns. One `always` rule would say so too, but
+    // would also be checked for each line that's sold, and so slow down every load of receipts.
+    db_rules.on_update(
+      "returned_units_add_up",
+      "receipt_line",
+      """
+        new.returned = (
+          select coalesce(sum(given.quantity), 0) from return_line given
+          where given.receipt_id = new.receipt_id and given.sku = new.sku)
+        """,
+    ).ignorable(),
+
+    // `between` makes Postgres use the line's key. Given `sku =`, it may read all of a SKU's sales.
+    db_rules.on_insert(
+      "return_is_on_its_line",
+      "return_line",
+      """
+        (select sum(quantity) from return_line where receipt_id = new.receipt_id and sku = new.sku) = (
+          select returned from receipt_line where receipt_id = new.receipt_id
+            and (receipt_id, sku) between (new.receipt_id, new.sku) and (new.receipt_id, new.sku))
+        """,
+    ).ignorable(),
+    db_rules.on_update("return_is_never_changed", "return_line", "false").ignorable(),
+    db_rules.on_delete("return_is_never_deleted", "return_line", "false").ignorable(),
   ]
 }
