@@ -45,6 +45,8 @@ def busy_account():
         load("receipts", sales)
     with timed("returning their first"):
         load("returns", [{"id": "g0", "receipt": "g0", "lines": sales[0]["lines"]}])
+    with timed("retyping ten parts, which are on 14,000 of their receipts"):
+        load("parts", [{"sku": sku, "part_type": "towel", "name": "moved"} for sku in skus[190:200]])
 
 
 def widest_requests():
@@ -75,3 +77,5 @@ with shop.server():
     ordinary_history()
     widest_requests()
     busy_account()
+    with timed("recounting all of that"):
+        shop.check_counts()

@@ -137,6 +137,7 @@ pub fn Turn.receipt_lines(self) -> Writable<ReceiptLines> { ReceiptLines.rows() 
 
 pub type ReturnLines {}
 ReturnLines is tables.Shared { name = "return_line" }
+pub fn return_lines() -> sql.Rows<ReturnLines> { ReturnLines.rows().read_only() }
 pub fn Turn.return_lines(self) -> Writable<ReturnLines> { ReturnLines.rows() }
 
 pub type Jobs {}

@@ -1,9 +1,7 @@
 // Sends the database writes that no route makes, to see that it refuses them.
 import keys
 import sql
-import server/db
 import server/scenarios
-import server/test_db
 import ./shop { give_back, load, receipt }
 
 with scenarios
@@ -11,12 +9,10 @@ with Keys, keys.KeyChecks = shop.test_keys()
 
 // The name of the rule that refuses a statement.
 fn refusal_of(statement: Sql) -> Text {
-  with db.Pool = db.new_pool(), db.Db = test_db.of_scene() {
-    db.transaction(tx => tx.execute(db.unchecked(statement))) catch e {
-      return match e.cause {
-        :constraint(name) | :duplicate(name) => name
-        else => "{e}".trim_prefix("it broke the rule ")
-      }
+  shop.tamper(statement) catch e {
+    return match e.cause {
+      :constraint(name) | :duplicate(name) => name
+      else => "{e}".trim_prefix("it broke the rule ")
     }
   }
 

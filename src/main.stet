@@ -4,6 +4,7 @@
 // catalog.stet, receipts.stet and returns.stet load the store's data. In the same transaction,
 // learning.stet regroups the sales by the rules in jobs.stet, and pairs.stet updates the counts.
 // reminders.stet picks from those by the rules in ranking.stet, and reports.stet reads the jobs.
+// recount.stet checks the counts in the background.
 
 import cores
 import keys
@@ -18,6 +19,7 @@ import ./accounts
 import ./catalog
 import ./database
 import ./receipts
+import ./recount
 import ./reminders
 import ./reports
 import ./returns
@@ -36,6 +38,7 @@ fn add_routes(edit router: http.Router<Text>) {
     returns.add_routes(edit loads)
   })
 
+  router.background(recount.run_daily)
   router.health("/healthz", () => true)
 }
 

@@ -8,6 +8,7 @@ import server/test_db
 import ./access { Role }
 import ./database
 import ./main
+import ./recount { Mismatches }
 
 const admin_token: Str = "the admin's token for tests"
 
@@ -16,7 +17,30 @@ pub fn test_keys() -> FakeKeys {
   FakeKeys.with_keys([("DATABASE_URL", "".bytes), ("ADMIN_TOKEN", admin_token.bytes)])
 }
 
-pub fn with_server(scene: fn()) { test_db.run(main.main, database.Migrations.steps, scene) }
+// Whatever a scene does, it has to leave counts that a recount agrees with.
+pub fn with_server(scene: fn()) {
+  with_unchecked_server(() => {
+    scene()
+    expect recounted() == Mismatches {}
+  })
+}
+
+pub fn with_unchecked_server(scene: fn()) {
+  test_db.run(main.main, database.Migrations.steps, scene)
+}
+
+pub fn recounted() -> Mismatches {
+  with db.Pool = db.new_pool(), db.Db = test_db.of_scene() {
+    recount.find_mismatches() catch e { panic("{e}") }
+  }
+}
+
+// Writes to the database behind the server's back.
+pub fn tamper(statement: Sql) {
+  with db.Pool = db.new_pool(), db.Db = test_db.of_scene() {
+    db.transaction(tx => tx.execute(db.unchecked(statement)))
+  }
+}
 
 fn with_token(name: Str, token: Str) -> TestClient {
   as_user(name).with_header("authorization", "Bearer {token}")
@@ -61,15 +85,18 @@ pub data Part is Json {
 pub data Fitment is Json { sku: Text, vehicle: Text, fits: Bool = true }
 
 // Each type has a part such as "pump-1", which fits a civic, and "pump-2", which fits an f150.
-pub fn with_catalog(scene: fn()) {
+pub fn load_catalog() {
   types = ["pump", "gasket", "coolant", "belt", "hose", "wiper", "towel"]
-  with_server(() => {
-    load("part_types", types.map(code => PartType { code, name: code.upper_ascii() }))
-    for (number, vehicle) in [(1, "civic"), (2, "f150")] {
-      load("parts", types.map(code => Part { sku: "{code}-{number}", part_type: code }))
-      load("fitments", types.map(code => Fitment { sku: "{code}-{number}", vehicle }))
-    }
+  load("part_types", types.map(code => PartType { code, name: code.upper_ascii() }))
+  for (number, vehicle) in [(1, "civic"), (2, "f150")] {
+    load("parts", types.map(code => Part { sku: "{code}-{number}", part_type: code }))
+    load("fitments", types.map(code => Fitment { sku: "{code}-{number}", vehicle }))
+  }
+}
 
+pub fn with_catalog(scene: fn()) {
+  with_server(() => {
+    load_catalog()
     scene()
   })
 }

@@ -30,3 +30,4 @@ with shop.server(), shop.server(shop.PORT + 1):
     comebacks = [each for each in receipts if each["id"].endswith("b")]
     assert evidence["all_jobs"] == 10_000
     assert evidence["came_back"] == sum(each["lines"][0]["sku"].startswith("seal0.") for each in comebacks)
+    shop.check_counts()

@@ -3,6 +3,7 @@ import contextlib
 import datetime
 import json
 import os
+import pathlib
 import subprocess
 import time
 import urllib.error
@@ -40,6 +41,17 @@ def server(port=PORT):
     finally:
         process.terminate()
         process.wait()
+
+
+def check_counts():
+    """Starts another copy of the server, and waits for the result of its recount."""
+    log = pathlib.Path(f"server-{PORT + 2}.log")
+    with server(PORT + 2):
+        for _ in range(3000):
+            if "recount:" in log.read_text():
+                break
+            time.sleep(0.1)
+    assert "recount: the saved counts are right" in log.read_text(), log.read_text()
 
 
 @contextlib.contextmanager

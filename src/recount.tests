@@ -1,0 +1,62 @@
+import keys
+import sql
+import server/scenarios
+import ./shop { load, receipt, tamper }
+
+with scenarios
+with Keys, keys.KeyChecks = shop.test_keys()
+
+// Ann came back for a gasket, and Bo bought only a belt.
+fn with_jobs(scene: fn()) {
+  shop.with_unchecked_server(() => {
+    shop.load_catalog()
+    load("receipts", [
+      receipt("a", "ann", 9h, "pump-1"),
+      receipt("b", "ann", 15h, "gasket-1"),
+      receipt("c", "bo", 9h, "belt-1"),
+    ])
+    scene()
+  })
+}
+
+const slips: List<(Sql, Mismatches)> = [
+  ("update pair set jobs = 2 where trigger = 'pump'", Mismatches { pairs: 2 }),
+  ("update pair set came_back = 0", Mismatches { pairs: 1 }),
+  ("update pair set alone = 0", Mismatches { pairs: 1 }),
+  ("delete from pair where trigger = 'belt'", Mismatches { pairs: 1 }),
+  ("insert into pair values ('belt', 'pump', 1, 0, 0)", Mismatches { pairs: 1 }),
+  ("update job_total set jobs = 3", Mismatches { total: 1 }),
+  ("update job_total set alone = 0", Mismatches { total: 1 }),
+  ("delete from job where id = 'c'", Mismatches { job_parts: 1, pairs: 1, total: 1 }),
+  ("update part set part_type = 'hose' where sku = 'belt-1'", Mismatches { job_parts: 2 }),
+  ("insert into receipt_line values ('c', 'hose-1', 1, 1)", Mismatches { returned: 1 }),
+  (
+    """
+      with given as (insert into return_line values ('r', 'b', 'gasket-1', 1))
+      update receipt_line set returned = 1 where sku = 'gasket-1'
+      """,
+    Mismatches { job_parts: 1 },
+  ),
+]
+
+test "a recount finds each kind of slip" {
+  (statement, expected) = slips[each(0..slips.size)]
+  with_jobs(() => {
+    tamper(statement) catch e { panic("{e}") }
+    expect shop.recounted() == expected
+  })
+}
+
+test "the server recounts when it starts, and again each day" {
+  with_jobs(() => {
+    scenarios.kill()
+    since = scenarios.checkpoint()
+    scenarios.start([])
+    expect scenarios.becomes_true(1m, () => since.was_logged("the saved counts are right"))
+
+    tamper("update pair set came_back = 0") catch e { panic("{e}") }
+    expect not since.was_logged("WRONG")
+    scenarios.wait(25h)
+    expect since.was_logged("WRONG") and since.was_logged("pairs: 1")
+  })
+}
