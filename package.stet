@@ -8,3 +8,13 @@ limits src/main.stet
   // One file says which rows a statement can reach. Plain SQL can reach any (stet doc POSTGRES).
   only src/access may use server/tables
   nobody may use db.unchecked
+
+  // The jobs and their counts have to change together, so each has one writer.
+  only src/pairs may use src/access.Turn.pairs, src/access.Turn.job_total
+  only src/learning may use src/pairs.add_jobs, src/pairs.subtract_jobs
+  only src/learning may use src/access.Turn.jobs, src/access.Turn.job_receipts, src/access.Turn.job_parts
+
+  // Jobs are made from these tables, so whatever writes to one has to call `learning.relearn`.
+  only src/catalog may use src/access.Turn.parts
+  only src/receipts may use src/access.Turn.receipts
+  only src/receipts, src/returns may use src/access.Turn.receipt_lines
