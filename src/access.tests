@@ -1,0 +1,50 @@
+// These find the routes for themselves, so they also cover any that are added later.
+import keys
+import server/access_test { Customer }
+import server/request_search
+import server/scenarios
+import ./shop { admin, give_back, hire, load, receipt, with_server }
+
+with scenarios
+with Keys, keys.KeyChecks = shop.test_keys()
+
+// A branch's staff, and enough sales for each route to have something to show.
+fn set_up_branch(name: Str) -> Customer {
+  (counter, manager, loader) = (hire(:counter), hire(:manager), hire(:loader))
+  shop.load_catalog()
+  var sales = List.filled_by(11, i => receipt("{name}-wiper{i}", "{name}-w{i}", 9h, "wiper-1"))
+  for i in 0..5 {
+    sales.push(receipt("{name}-pump{i}", "{name}-p{i}", 9h, "pump-1 hose-1 hose-1"))
+    sales.push(receipt("{name}-gasket{i}", "{name}-p{i}", 15h, "gasket-1"))
+  }
+
+  load("receipts", sales)
+  load("returns", [give_back(name, "{name}-pump0", "hose-1")])
+  expect counter.get("/reminders?vehicle=civic&sku=pump-1").status() == 200
+  expect manager.get("/job?receipt={name}-pump0").status() == 200
+
+  // Among `people`, the library takes the counter for a guest and stops. `refused` still tries
+  // them.
+  Customer {
+    people: [admin(), loader, manager],
+    refused: [
+      (scenarios.anonymous(), "/* except /healthz"),
+      (counter, "/* except /healthz /reminders"),
+      (manager, "/* except /healthz /reminders /job /forgotten"),
+      (loader, "/* except /healthz /reminders /part-types /parts /fitments /receipts /returns"),
+      (counter, "POST PUT PATCH DELETE /*"),
+      (manager, "POST PUT PATCH DELETE /*"),
+      (loader, "GET /* except /healthz /reminders"),
+    ],
+  }
+}
+
+test "each role is refused by every route but its own" {
+  set_time_limit(5m)
+  access_test.run(with_server, set_up_branch, [:shared("/*")])
+}
+
+test "no requests get a 500, or leave the counts wrong" (seed: request_search.Seed) {
+  set_time_limit(5m)
+  request_search.run(with_server, seed, set_up_branch, requests: 250)
+}
