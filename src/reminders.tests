@@ -122,3 +122,18 @@ test "a reminder lists the first ten parts that fit" {
     expect suggested("vehicle=civic&sku=pump-1&sku=gasket-1") == "a0 a1 a2 a3 a4 a5 a6 a7 a8 a9"
   })
 }
+
+// The query leaves out rare pairs before `choose` sees them. The model's histories are too short to
+// have a pair near its limit.
+test "five comebacks are just enough for a reminder in 150 jobs, and not in 151" {
+  var sales = List.filled_by(1000, i => receipt("w{i}", "w{i}", 9h, "wiper-1"))
+  for i in 0..150 { sales.push(receipt("p{i}", "p{i}", 9h, "pump-1")) }
+  for i in 0..5 { sales.push(receipt("g{i}", "p{i}", 15h, "gasket-1")) }
+
+  shop.with_catalog(() => {
+    for batch in sales.chunks(1000) { load("receipts", batch) }
+    expect suggested("vehicle=civic&sku=pump-1") == "gasket-1"
+    load("receipts", [receipt("a", "ann", 9h, "pump-1")])
+    expect suggested("vehicle=civic&sku=pump-1") == ""
+  })
+}

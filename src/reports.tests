@@ -55,3 +55,15 @@ test "the report can be narrowed by branch, date and length" {
     }
   })
 }
+
+test "a job isn't reported while it has over 50 types" {
+  with_comebacks(() => {
+    codes = List.filled_by(49, i => "t{i}")
+    load("part_types", codes.map(code => shop.PartType { code, name: code }))
+    load("parts", codes.map(code => shop.Part { sku: code, part_type: code }))
+    load("receipts", [receipt("d3", "di", 24h, codes.join(" "))])
+    expect report("branch=south") == ""
+    load("returns", [give_back("r", "d3", "t0")])
+    expect report("branch=south") == "south: hose 1/1"
+  })
+}
