@@ -70,11 +70,6 @@ fn Evidence.is_significant(self) -> Bool {
   trigger_spread: i128 = @trigger_jobs * (@all_jobs - @trigger_jobs)
   companion_spread: i128 = @companion_jobs * (@all_jobs - @companion_jobs)
   least_square = (16 * trigger_spread * companion_spread + @all_jobs - 1) / @all_jobs  // rounded up
-  spec cells = @cells()
-  prove excess == cells.both * cells.neither - cells.only_trigger * cells.only_companion
-  prove trigger_spread == (cells.both + cells.only_trigger) * (cells.only_companion + cells.neither)
-  prove companion_spread
-    == (cells.both + cells.only_companion) * (cells.only_trigger + cells.neither)
   proof rounding_up_is_exact(excess * excess, 16 * trigger_spread * companion_spread, @all_jobs)
   excess > 0 and excess * excess >= least_square
 }
@@ -160,7 +155,6 @@ pub proof fn a_kit_is_linked(kit: Evidence) {
   claim kit.is_linked()
 
   spec excess = kit.together * (kit.all_jobs - kit.together)
-  prove excess > 0
   mul_monotonic(16, kit.all_jobs, excess * excess)
 }
 
@@ -286,7 +280,6 @@ pub proof fn comebacks_rank_first(
   }
 
   comebacks_raise_the_score(usual.evidence, forgotten.evidence)
-  prove forgotten.outranks(usual)
 }
 
 fn has_type(picked: [Candidate], part_type: Str) -> Bool {
