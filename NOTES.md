@@ -3,6 +3,10 @@
 ## Open questions
 SPEC.md is silent on these. Each has the answer that the program gives today.
 
+- **Should an item that goes with every repair call for reminders itself?** Today it can, which strains
+  rule 3. If towels are in all or nearly all jobs with several types, and many other sales are of one
+  item, a towel in the basket suggests the parts of the commonest repairs. The counts look just like
+  those of a store whose only repair is a pump with optional extras, so a stricter rule would silence both.
 - **How long is a repair?** 72 hours from its first receipt. Anything bought for the same vehicle in
   that time is part of it, so wipers bought the day after a pump count as forgotten.
 - **How much is "extra weight"?** A job in which the customer came back for the part counts three times.
@@ -30,6 +34,7 @@ SPEC.md is silent on these. Each has the answer that the program gives today.
 - A job counts toward the branch and the date of its first receipt, wherever the customer came back to.
 - The report leaves out types and branches with nothing forgotten, and its ties go by the type's code.
 - A tie between reminders goes to the one with more comebacks, and then by the type's code.
+- A receipt that's dated ahead of the server's clock isn't taken as already bought until that time.
 - A reminder lists the first ten parts that fit, by SKU. With no vehicle, or one that has no
   fitments, only universal parts fit.
 - A catalog item that's sent again replaces the old one. Changing a part's type also changes its past sales.
