@@ -70,6 +70,10 @@ fn remind(_: SignedIn<Text>, edit tx: Tx, basket: Basket) -> Reminders {
     result.reminders.all(reminder => reminder.suits(basket.vehicle))
   }
 
+  claim if succeeds {
+    any reminders_for(_, _, _) returned found { result == found }
+  }
+
   // None has the type of a SKU in the basket, or of a part that was kept from the open job.
   claim if succeeds {
     any look_up(_, _) returned parts {
