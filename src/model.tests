@@ -1,6 +1,5 @@
 // Compares the server with a slow model, which shares none of its code and works everything out
 // from the whole history. The server gets that history shuffled, in batches, and with repeats.
-import arrays
 import json { Json }
 import keys
 import random { Rng }
@@ -369,7 +368,8 @@ fn compare_jobs(store: Store) {
 }
 
 fn given_report(asked: Question) -> List<BranchReport> {
-  [from, to] = arrays.map([asked.from, asked.to], date => date.map(day => day.text()) else "")
+  from = asked.from.map(day => day.text()) else ""
+  to = asked.to.map(day => day.text()) else ""
   query = "branch={asked.branch else ""}&from={from}&to={to}&limit={asked.limit}"
   reply = admin().get("/forgotten?{query}")
   json.decode<List<BranchReport>>(reply.json_at("branches")) catch e { panic("{e}") }
