@@ -111,6 +111,37 @@ test "many one-item sales don't make an item that goes with every repair look li
   })
 }
 
+test "towels aren't suggested for a rare repair that had them a few times by luck" {
+  var sales = List.filled_by(600, i => receipt("w{i}", "w{i}", 9h, "wiper-1"))
+  for i in 0..100 {
+    sales.push(receipt("b{i}", "b{i}", 9h, "belt-1 hose-1 {if i < 30 { "towel-1" } else { "" }}"))
+  }
+
+  for i in 0..8 {
+    sales.push(receipt("p{i}", "p{i}", 9h, "pump-1 gasket-1 {if i < 5 { "towel-1" } else { "" }}"))
+  }
+
+  shop.with_catalog(() => {
+    load("receipts", sales)
+    expect suggested("vehicle=civic&sku=pump-1") == "gasket-1"
+  })
+}
+
+test "towels that go with every repair don't call for the commonest repair's parts" {
+  var sales = List.filled_by(200, i => receipt("w{i}", "w{i}", 9h, "wiper-1"))
+  for i in 0..10 {
+    sales.push(receipt("p{i}", "p{i}", 9h, "pump-1 gasket-1 towel-1"))
+    sales.push(receipt("b{i}", "b{i}", 9h, "belt-1 hose-1 towel-1"))
+    sales.push(receipt("c{i}", "c{i}", 9h, "coolant-1 towel-1"))
+  }
+
+  shop.with_catalog(() => {
+    load("receipts", sales)
+    expect suggested("vehicle=civic&sku=towel-1") == ""
+    expect suggested("vehicle=civic&sku=pump-1&sku=towel-1") == "gasket-1"
+  })
+}
+
 test "a reminder lists the first ten parts that fit" {
   with_history(() => {
     load("parts", List.filled_by(10, i => shop.Part {
