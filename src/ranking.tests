@@ -1,3 +1,5 @@
+import random { Rng }
+
 // Of 10,000 jobs, 100 have a pump.
 fn with_pump(
   companion: Str,
@@ -97,4 +99,44 @@ test "a few jobs prove nothing, and nor do jobs that are all alike" {
 
 test "the largest counts don't overflow" {
   expect always_together(1 << 30, (1 << 31) - 1).is_beyond_chance()
+}
+
+// Ten repairs, from common to rare, have two types each. Towels are added without regard to which.
+fn random_repairs(edit rng: Rng, towel_percent: Int) -> List<List<Text>> {
+  List.filled_by(400, _ => {
+    kit = min(rng.below(10), rng.below(10))
+    var types: List<Text> = ["main {kit}", "seal {kit}"]
+    if rng.below(100) < towel_percent { types.push("towel") }
+    types
+  })
+}
+
+// The store also has `alone` sales of some other single item.
+fn evidence_in(repairs: [List<Text>], alone: Count, trigger: Text, companion: Text) -> Evidence {
+  Evidence {
+    all_jobs: repairs.size + alone,
+    trigger_jobs: repairs.count(types => types.has(trigger)),
+    companion_jobs: repairs.count(types => types.has(companion)),
+    together: repairs.count(types => types.has(trigger) and types.has(companion)),
+    came_back: 0,
+    all_alone: alone,
+    trigger_alone: 0,
+    companion_alone: 0,
+  }
+}
+
+test "only a repair's own parts are linked, however common towels and one-item sales are" {
+  var rng = random.new(1)
+  (towel_percent, alone) = (each(10, 30, 60, 95, 99, 100), each(0, 400, 40_000))
+  for _ in 0..5 {
+    repairs = random_repairs(edit rng, towel_percent)
+    sold = Set.of(repairs.flat_map(types => types))
+    for trigger in sold {
+      for companion in sold.filter(other => other != trigger) {
+        evidence = evidence_in(repairs, alone, trigger, companion)
+        is_one_kit = trigger.cut(' ').1 == companion.cut(' ').1
+        expect evidence.is_beyond_chance() == (is_one_kit and evidence.together >= 5)
+      }
+    }
+  }
 }
