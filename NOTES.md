@@ -3,10 +3,11 @@
 ## Open questions
 SPEC.md is silent on these. Each has the answer that the program gives today.
 
-- **Should an item that goes with every repair call for reminders itself?** Today it can, which strains
-  rule 3. If towels are in all or nearly all jobs with several types, and many other sales are of one
-  item, a towel in the basket suggests the parts of the commonest repairs. The counts look just like
-  those of a store whose only repair is a pump with optional extras, so a stricter rule would silence both.
+- **Is a type that's in nearly every larger job a towel, or the store's only repair?** The counts can't
+  tell. It calls for a type that's in most of those jobs and never in one without it. So a store whose
+  only repair is a pump gets its gasket, but not a hose that a third of them need. And if every repair
+  has towels and most have gloves, towels call for gloves. Without this exception, a store would get no
+  reminders until it had two kinds of repair.
 - **How long is a repair?** 72 hours from its first receipt. Anything bought for the same vehicle in
   that time is part of it, so wipers bought the day after a pump count as forgotten.
 - **How much is "extra weight"?** A job in which the customer came back for the part counts three times.

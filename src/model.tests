@@ -104,19 +104,21 @@ fn cells(jobs: [Map<Text, Int>], one: Str, other: Str) -> (Int, Int, Int, Int) {
   (a, b, c, jobs.size - a - b - c)
 }
 
-fn doubles(jobs: [Map<Text, Int>], one: Str, other: Str) -> Bool {
+fn stands_out(jobs: [Map<Text, Int>], one: Str, other: Str) -> Bool {
   (a, b, c, d) = cells(jobs, one, other)
-  a * (c + d) >= 2 * c * (a + b)
+  a * d > b * c
+    and a * (c + d) >= 2 * c * (a + b)
+    and jobs.size * (a * d - b * c).pow(2) >= 16 * (a + b) * (c + d) * (a + c) * (b + d)
 }
 
 // Zero unless the two types are linked.
 fn score(jobs: [Map<Text, Int>], one: Str, other: Str) -> Int {
-  (a, b, c, d) = cells(jobs, one, other)
+  (a, b, _, _) = cells(jobs, one, other)
+  larger = jobs.filter(job => job.size > 1)
+  (_, only_one, only_other, _) = cells(larger, one, other)
   is_linked = a >= 5
-    and a * d > b * c
-    and doubles(jobs, one, other)
-    and doubles(jobs.filter(job => job.size > 1), one, other)
-    and jobs.size * (a * d - b * c).pow(2) >= 16 * (a + b) * (c + d) * (a + c) * (b + d)
+    and stands_out(jobs, one, other)
+    and (stands_out(larger, one, other) or (only_other == 0 and a > only_one))
   if is_linked { 1000 * (a + 2 * shared(jobs, one, other).1) / (a + b) } else { 0 }
 }
 

@@ -51,16 +51,6 @@ fn Evidence.is_strong(self) -> Bool {
   @together * (@all_jobs - @trigger_jobs) >= 2 * (@companion_jobs - @together) * @trigger_jobs
 }
 
-// Whether that's still so among jobs with several types. Where most sales are of one item,
-// something that goes with every real repair is strong for them all.
-fn Evidence.is_specific(self) -> Bool {
-  claim result == doubles(@cells_with_several_types())
-
-  with_trigger = @trigger_jobs - @trigger_alone
-  without_trigger = @all_jobs - @all_alone - with_trigger
-  @together * without_trigger >= 2 * (@companion_jobs - @companion_alone - @together) * with_trigger
-}
-
 // Whether the pair is at least four standard deviations more common than independent types would
 // be, which is a chi-squared of 16. The bar is high because a store has many thousands of pairs.
 fn Evidence.is_significant(self) -> Bool {
@@ -77,6 +67,32 @@ fn Evidence.is_significant(self) -> Bool {
 proof fn rounding_up_is_exact(n: Int, bound: Int, divisor: Int) {
   require bound >= 0, divisor > 0
   claim (n >= (bound + divisor - 1) / divisor) == (divisor * n >= bound)
+}
+
+fn Evidence.stands_out(self) -> Bool { @is_strong() and @is_significant() }
+
+// Where most sales are of one item, any two types that sell in larger jobs stand out, even if one
+// of them goes with every repair. So a link is judged without those sales too.
+fn Evidence.with_several_types(self) -> Evidence {
+  require @together > 0
+  claim result.cells() == @cells_with_several_types()
+
+  Evidence {
+    all_jobs: @all_jobs - @all_alone,
+    trigger_jobs: @trigger_jobs - @trigger_alone,
+    companion_jobs: @companion_jobs - @companion_alone,
+    together: @together,
+    came_back: @came_back,
+    all_alone: 0,
+    trigger_alone: 0,
+    companion_alone: 0,
+  }
+}
+
+// Whether the companion is in most of the trigger's jobs, and in no others. That has to do in a
+// store with too few other repairs for this one to stand out from.
+fn Evidence.is_usual_partner(self) -> Bool {
+  @companion_jobs == @together and 2 * @together > @trigger_jobs
 }
 
 // Jobs in a two-by-two table, by which of the two types they have. The claims state the link in
@@ -115,10 +131,13 @@ spec fn is_four_deviations_above(cells: Cells) -> Bool {
 }
 
 pub spec fn Evidence.is_linked(self) -> Bool {
+  several = @cells_with_several_types()
   @together >= 5
     and doubles(@cells())
-    and doubles(@cells_with_several_types())
     and is_four_deviations_above(@cells())
+    and doubles(several)
+    and (is_four_deviations_above(several)
+      or (several.only_companion == 0 and several.both > several.only_trigger))
 }
 
 // Comebacks have no say here, so that they can't make a coincidence look like a link.
@@ -139,7 +158,9 @@ pub fn Evidence.is_beyond_chance(self) -> Bool {
 
   proof doubling_rules_out_most(@cells())
   proof doubling_rules_out_most(@cells_with_several_types())
-  @together >= min_together and @is_strong() and @is_specific() and @is_significant()
+  if @together < min_together or not @stands_out() { return false }
+  several = @with_several_types()
+  several.stands_out() or several.is_usual_partner()
 }
 
 proof fn doubling_rules_out_most(cells: Cells) {

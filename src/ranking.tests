@@ -97,6 +97,13 @@ test "a few jobs prove nothing, and nor do jobs that are all alike" {
   expect not always_together(1000, 1000).is_beyond_chance()
 }
 
+test "with no other repair to compare with, a part has to be in most of the repair's jobs" {
+  gasket = Evidence { ..always_together(10, 120), all_alone: 100, trigger_jobs: 20 }
+  expect not gasket.is_beyond_chance()
+  expect Evidence { ..gasket, together: 11, companion_jobs: 11 }.is_beyond_chance()
+  expect Evidence { ..gasket, all_alone: 70 }.is_beyond_chance()
+}
+
 test "the largest counts don't overflow" {
   expect always_together(1 << 30, (1 << 31) - 1).is_beyond_chance()
 }
