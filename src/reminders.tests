@@ -98,6 +98,22 @@ test "what a customer has already bought for this job counts as in the basket" {
   })
 }
 
+test "a garage's stock order neither hides a repair's reminders nor adds others" {
+  with_history(() => {
+    codes = List.filled_by(49, i => "t{i}")
+    load("part_types", codes.map(code => shop.PartType { code, name: code }))
+    load("parts", codes.map(code => shop.Part { sku: code, part_type: code }))
+    order = receipt("order", "garage", 0s, "gasket-2 belt-2 {codes.join(" ")}")
+    load("receipts", [shop.Receipt { ..order, vehicle: none, sold_at: Clock.now() - 24h }])
+    expect suggested("vehicle=civic&sku=pump-1&customer=garage") == "gasket-1 coolant-1"
+    expect suggested("vehicle=civic&sku=wiper-1&customer=garage") == ""
+
+    // With 50 types left, it's a repair.
+    load("returns", [give_back("r", "order", "t0")])
+    expect suggested("vehicle=civic&sku=pump-1&customer=garage") == "coolant-1"
+  })
+}
+
 test "many one-item sales don't make an item that goes with every repair look linked to one" {
   var sales = List.filled_by(60, i => receipt("w{i}", "w{i}", 9h, "wiper-1"))
   for i in 0..10 {
