@@ -230,4 +230,8 @@ pub fn Job.trips_by_type(self) -> Map<Text, Int> {
   trips
 }
 
-pub fn Job.is_repair(self) -> Bool { @kept_types().size <= max_types_in_repair }
+pub fn Job.is_repair(self) -> Bool {
+  claim result == (@kept_types().size <= 50)
+
+  @kept_types().size <= max_types_in_repair
+}

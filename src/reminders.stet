@@ -132,6 +132,9 @@ fn reminders_for(edit tx: Tx, types: Set<Text>, vehicle: Text?) -> Reminders {
 
 // Someone who is back for a gasket needs no second pump, but may need what else goes with the pump.
 fn already_bought(edit tx: Tx, basket: Basket) -> Set<Text> {
+  // No more than a repair's worth of types is ever added to a basket.
+  claim if succeeds { result.size <= 50 }
+
   customer = basket.customer else return Set()
   job = history.open_job(edit tx, customer, basket.vehicle, Clock.now()) else return Set()
   job.kept_types()
