@@ -15,7 +15,7 @@ SPEC.md is silent on these. Each has the answer that the program gives today.
   swapped later, the job has a gasket from its first trip.
 - **What if only some units are returned?** The part counts as long as one unit is kept.
 - **Is every job a repair?** One with more than 50 part types is taken for a garage's stock order. It
-  can be looked up, but isn't learned from or reported.
+  can be looked up, but isn't learned from, reported, or taken as already bought for a reminder.
 - **May a manager see other branches?** Yes, all of them. What's learned is shared by all branches too.
 
 ## Rules that must always hold

@@ -74,7 +74,7 @@ fn remind(_: SignedIn<Text>, edit tx: Tx, basket: Basket) -> Reminders {
     any reminders_for(_, _, _) returned found { result == found }
   }
 
-  // None has the type of a SKU in the basket, or of a part that was kept from the open job.
+  // None has the type of a SKU in the basket, or of a part that was kept from the open repair.
   claim if succeeds {
     any look_up(_, _) returned parts {
       every sku in basket.sku {
@@ -87,7 +87,7 @@ fn remind(_: SignedIn<Text>, edit tx: Tx, basket: Basket) -> Reminders {
     any history.open_job(_, buyer, vehicle, _) returned open {
       buyer == customer
         and vehicle == basket.vehicle
-        and if open is some(job) {
+        and if open is some(job) and job.is_repair() {
           every part_type in job.kept_types() { not result.offers(part_type) }
         }
     }
@@ -137,7 +137,7 @@ fn already_bought(edit tx: Tx, basket: Basket) -> Set<Text> {
 
   customer = basket.customer else return Set()
   job = history.open_job(edit tx, customer, basket.vehicle, Clock.now()) else return Set()
-  job.kept_types()
+  if job.is_repair() { job.kept_types() } else { Set() }
 }
 
 data TypedSku is Row { sku: Text, part_type: Text }
