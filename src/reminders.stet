@@ -61,7 +61,10 @@ spec fn Reminder.suits(self, vehicle: Text?) -> Bool {
 }
 
 spec fn Reminder.shows(self, chosen: Candidate) -> Bool {
-  @part_type == chosen.companion and @because_of == chosen.trigger and @evidence == chosen.evidence
+  @part_type == chosen.companion
+    and @because_of == chosen.trigger
+    and @evidence == chosen.evidence
+    and @score == chosen.evidence.score()
 }
 
 fn remind(_: SignedIn<Text>, edit tx: Tx, basket: Basket) -> Reminders {
@@ -112,6 +115,15 @@ fn reminders_for(edit tx: Tx, types: Set<Text>, vehicle: Text?) -> Reminders {
       result.reminders.size == chosen.size
         and every index, reminder in result.reminders { reminder.shows(chosen[index]) }
     }
+  }
+
+  // It's chosen from all that was read, and for this basket.
+  claim before ranking.choose(given, basket, allowed) {
+    basket == types
+      and any pairs.candidates(_, triggers) returned rows {
+        given == rows and triggers == types.keys()
+      }
+      and any fitting_types(_, named, _) returned found { allowed == found and named == vehicle }
   }
 
   candidates = pairs.candidates(edit tx, types.keys())
