@@ -1,4 +1,7 @@
+import json
+import tasks
 import server/scenarios { anonymous }
+import server/test_db
 import ./shop { admin, hire, with_server }
 
 with scenarios
@@ -12,6 +15,23 @@ test "only an admin hands out tokens, and a new token ends the last one" {
     expect loader.post("/accounts/2/token", "").status() == 403
     expect admin().post("/accounts/2/token", "").status() == 201
     expect loader.post("/part-types", `{"part_types":[]}`).status() == 401
+  })
+}
+
+fn count_part_types() -> Int { test_db.rows("select * from part_type").size }
+
+test "loads that are waiting for their turns are refused once their token is replaced" {
+  with_server(() => {
+    loader = hire(:loader)
+    saved_by_then = tasks.map_index(20, i => {
+      batch = json.object().put("part_types", [shop.PartType { code: "t{i}", name: "New" }])
+      _ = loader.post("/part-types", batch.finish())
+      if i == 0 { expect admin().post("/accounts/2/token", "").status() == 201 }
+      count_part_types()
+    })[0]
+
+    // One that had already begun may finish.
+    expect count_part_types() <= saved_by_then + 1 < 20
   })
 }
 
