@@ -35,6 +35,32 @@ test "loads that are waiting for their turns are refused once their token is rep
   })
 }
 
+const writes: List<(Text, Text)> = [
+  ("/part-types", `{"part_types":[]}`),
+  ("/parts", `{"parts":[]}`),
+  ("/fitments", `{"fitments":[]}`),
+  ("/receipts", `{"receipts":[]}`),
+  ("/returns", `{"returns":[]}`),
+  ("/accounts", `{"name":"me","role":"admin"}`),
+  ("/accounts/2/token", `{}`),
+]
+
+test "no write that was held back works after its token is replaced" {
+  (path, body) = writes[each(0..writes.size)]
+  with_server(() => {
+    leaver = hire(:admin).with_slow_body(500ms)
+    (held_back, _) = tasks.all(
+      () => leaver.post(path, body),
+      () => {
+        scenarios.wait(250ms)
+        expect admin().post("/accounts/2/token", "").status() == 201
+      },
+    )
+
+    expect held_back.status() == 401
+  })
+}
+
 test "counter staff, managers and strangers can't load anything" {
   with_server(() => {
     (counter, manager) = (hire(:counter), hire(:manager))
