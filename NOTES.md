@@ -45,3 +45,4 @@ SPEC.md is silent on these. Each has the answer that the program gives today.
 - Codes and ids are compared exactly, and have 1 to 100 bytes with no space at either end. A name has
   up to 200 characters, a receipt or a basket up to 1,000 lines, and a line up to a million units.
 - Loads take turns, and one may take ten minutes including its wait. Reminders and reports don't wait for them.
+- A write whose token is replaced while it waits gets 401. One that has already begun is finished.

@@ -25,51 +25,69 @@ pub Role is Row
 // The first migration adds this account.
 const admin_id: Str = "1"
 
+// A caller's account, and the stored token that they sent. That's none for ADMIN_TOKEN.
+pub type Bearer { account: Text, token_hash: [u8; 32]? }
+
 data TokenOwner is Row { id: Int, role: Role }
 
 // The admin's token is a setting. Every other is stored, as its hash.
-pub fn sign_in(request: http.SignInRequest, admin_token: keys.Key) -> auth.SignIn<Text> {
+pub fn sign_in(request: http.SignInRequest, admin_token: keys.Key) -> auth.SignIn<Bearer> {
   proof = auth.verify_key("ADMIN_TOKEN", request.bearer(), admin_token) catch e {
     return auth.key_unavailable(e)
   }
 
   if proof is not none {
-    return auth.by_proof_lookup(proof, _ => :found(copy admin_id, Int(Role.admin)))
+    return auth.by_proof_lookup_with_id(
+      proof,
+      _ => :found(Bearer { account: admin_id, token_hash: none }, Int(Role.admin)),
+      bearer => bearer.account,
+    )
   }
 
-  auth.by_hash(request.bearer(), hash => {
-    owner = Accounts.whole().find_by_token<TokenOwner>("token_hash", hash) else return :unknown
-    :found("{owner.id}", Int(owner.role))
-  })
+  auth.by_hash_with_id(request.bearer(), find_bearer, bearer => bearer.account)
 }
 
-fn require_role(caller: SignedIn<Text>, role: Role) {
+fn find_bearer(take token_hash: [u8; 32]) -> auth.LookupResult<Bearer> {
+  owner = Accounts.whole().find_by_token<TokenOwner>("token_hash", token_hash) else return :unknown
+  :found(Bearer { account: "{owner.id}", token_hash }, Int(owner.role))
+}
+
+// A token can be replaced while its request waits, so each write asks again in its transaction.
+fn require_current_token(edit tx: Tx, caller: SignedIn<Bearer>) {
+  token_hash = caller.id.token_hash else return
+  own = Accounts.readable(caller.owner())
+  if tx.one<Int>("select id from {own} where token_hash = {token_hash}") is none {
+    fail error.new(401, "the token has been replaced")
+  }
+}
+
+fn require_role(caller: SignedIn<Bearer>, role: Role) {
   if caller.role != Int(role) and caller.role != Int(Role.admin) { fail error.forbidden() }
 }
 
 // Someone who may see jobs and reports.
 pub check Manager {}
 
-pub Manager is verbs.Caller<Text> {
+pub Manager is verbs.Caller<Bearer> {
   checks = ["manager"]
   role = Int(Role.manager)
 
-  fn admit(take by: SignedIn<Text>, _given: (), edit _tx: verbs.NoDatabase) -> Manager {
+  fn admit(take by: SignedIn<Bearer>, _given: (), edit _tx: verbs.NoDatabase) -> Manager {
     require_role(by, :manager)
     Manager {}
   }
 }
 
 // Someone who may load the store's data.
-pub check Loader {}
+pub check Loader { by: SignedIn<Bearer> }
 
-pub Loader is verbs.Caller<Text> {
+pub Loader is verbs.Caller<Bearer> {
   checks = ["loader"]
   role = Int(Role.loader)
 
-  fn admit(take by: SignedIn<Text>, _given: (), edit _tx: verbs.NoDatabase) -> Loader {
+  fn admit(take by: SignedIn<Bearer>, _given: (), edit _tx: verbs.NoDatabase) -> Loader {
     require_role(by, :loader)
-    Loader {}
+    Loader { by }
   }
 }
 
@@ -88,6 +106,7 @@ pub fn Loader.in_turn<R>(
 ) -> R {
   semaphore.with_permit(LoadQueue, () => db.transaction(tx => {
     _ = row.required(tx.one<Int>("select id from {LoadLock.rows()} for update"))
+    require_current_token(edit tx, @by)
     load(Turn {}, edit tx)
   })) catch tasks.CancelReason(_) {
     fail error.unavailable("other loads took too long")
@@ -108,7 +127,10 @@ Accounts is tables.OfMember {
   member_column = "id"
 }
 
-pub fn accounts(admin: Staff<Text>) -> Writable<Accounts> { Accounts.whole().for_staff(admin) }
+pub fn accounts(edit tx: Tx, admin: Staff<Bearer>) -> Writable<Accounts> {
+  require_current_token(edit tx, http.caller_of_staff(admin))
+  Accounts.whole().for_staff(admin)
+}
 
 pub type PartTypes {}
 PartTypes is tables.Shared { name = "part_type" }

@@ -9,7 +9,7 @@ import ./inputs { Code, Name }
 import ./learning
 
 // Every load is keyed by the store's own codes, so it's safe to repeat without an idempotency key.
-pub fn add_routes(edit router: http.Router<Text>) {
+pub fn add_routes(edit router: http.Router<access.Bearer>) {
   router.write("POST /part-types", (loader: Loader, batch: PartTypeBatch) => {
     loader.in_turn((turn, tx) => load_part_types(turn, edit tx, batch))
   })

@@ -28,7 +28,7 @@ import ./returns
 // memory than its body suggests. Only one runs at a time.
 const load_limits = http.Options { max_body: 1 << 20, time_limit: 10m, cpu: 2s, memory: 1 << 30 }
 
-fn add_routes(edit router: http.Router<Text>) {
+fn add_routes(edit router: http.Router<access.Bearer>) {
   accounts.add_routes(edit router)
   reminders.add_routes(edit router)
   reports.add_routes(edit router)

@@ -10,7 +10,7 @@ import ./documents { Lines, Loaded, SavedLines }
 import ./inputs { Code }
 import ./learning
 
-pub fn add_routes(edit router: http.Router<Text>) {
+pub fn add_routes(edit router: http.Router<access.Bearer>) {
   router.write("POST /receipts", (loader: Loader, batch: Batch) => {
     loader.in_turn((turn, tx) => load_receipts(turn, edit tx, batch))
   })

@@ -11,7 +11,9 @@ import ./inputs { Code }
 import ./pairs
 import ./ranking { Candidate, Evidence }
 
-pub fn add_routes(edit router: http.Router<Text>) { router.query("GET /reminders", remind) }
+pub fn add_routes(edit router: http.Router<access.Bearer>) {
+  router.query("GET /reminders", remind)
+}
 
 const max_parts_shown = 10
 
@@ -67,7 +69,7 @@ spec fn Reminder.shows(self, chosen: Candidate) -> Bool {
     and @score == chosen.evidence.score()
 }
 
-fn remind(_: SignedIn<Text>, edit tx: Tx, basket: Basket) -> Reminders {
+fn remind(_: SignedIn<access.Bearer>, edit tx: Tx, basket: Basket) -> Reminders {
   claim if succeeds { result.reminders.size <= 3 }
   claim if succeeds {
     result.reminders.all(reminder => reminder.suits(basket.vehicle))

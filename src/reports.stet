@@ -9,7 +9,7 @@ import server/verbs { Verbs }
 import ./access { Manager }
 import ./inputs { Code }
 
-pub fn add_routes(edit router: http.Router<Text>) {
+pub fn add_routes(edit router: http.Router<access.Bearer>) {
   router.query("GET /job", show_job)
   router.query("GET /forgotten", show_forgotten)
 }

@@ -11,7 +11,7 @@ import ./documents { Lines, Loaded, SavedLines }
 import ./inputs { Code }
 import ./learning
 
-pub fn add_routes(edit router: http.Router<Text>) {
+pub fn add_routes(edit router: http.Router<access.Bearer>) {
   router.write("POST /returns", (loader: Loader, batch: Batch) => {
     loader.in_turn((turn, tx) => load_returns(turn, edit tx, batch))
   })
