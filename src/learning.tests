@@ -1,5 +1,7 @@
 import keys
+import server/db
 import server/scenarios
+import server/test_db
 import ./shop { admin, give_back, load, receipt, with_catalog }
 
 with scenarios
@@ -56,5 +58,22 @@ test "correcting a part's type corrects the jobs that it was sold for" {
     load("receipts", [receipt("a", "ann", 9h, "pump-1 hose-1")])
     load("parts", [shop.Part { sku: "hose-1", part_type: "belt" }])
     expect job_of("a") == "a belt:1 pump:1"
+  })
+}
+
+fn count_in_reach(receipt_id: Text) -> Int {
+  with db.Pool = db.new_pool(), db.Db = test_db.of_scene() {
+    db.snapshot(tx => receipts_in_reach(edit tx, [receipt_id]).size) catch e { panic("{e}") }
+  }
+}
+
+test "what's read at once for an old receipt doesn't grow with its customer's history" {
+  gap = each(2h, 30h, 100h)
+  sales = List.filled_by(300, i => receipt("g{i}", "garage", gap * i, "pump-1"))
+  with_catalog(() => {
+    load("receipts", sales[..150])
+    at_first = sales[..50].map(sale => count_in_reach(sale.id))
+    load("receipts", sales[150..])
+    expect sales[..50].map(sale => count_in_reach(sale.id)) == at_first
   })
 }

@@ -269,6 +269,10 @@ fn load_more(edit rng: Rng, edit store: Store) {
   }
 
   load("receipts", store.receipts.last_items(12))
+  return_more(edit rng, edit store)
+}
+
+fn return_more(edit rng: Rng, edit store: Store) {
   for _ in 0..2 {
     sold = store.receipts[rng.below(store.receipts.size)]
     if not store.returns.any(refund => refund.id == sold.id) {
@@ -439,5 +443,33 @@ test "a change that reaches over a thousand receipts gives the model's counts" {
     load("returns", store.returns)
     compare_counts(store)
     compare_reports(store)
+  })
+}
+
+// A garage's jobs overlap, so a change can move many later ones, or none. Its receipts often tie.
+test "changes anywhere in two garages' long histories give the model's jobs" {
+  set_time_limit(5m)
+  (step, steps) = each((72h, 12), (36h, 60), (24h, 150), (5h, 900))
+  var rng = random.new(steps)
+  shop.with_catalog(() => {
+    var store = new_store()
+    for batch_size in [200, 1, 1, 1, 1, 1, 1, 3, 3, 3, 10, 40] {
+      for _ in 0..batch_size {
+        store.receipts.push(Receipt {
+          ..random_receipt(edit rng, store.receipts.size),
+          customer: if rng.below(4) == 0 { "small" } else { "large" },
+          sold_at: first_day + step * rng.below(steps),
+        })
+      }
+
+      load("receipts", store.receipts.last_items(batch_size))
+      compare_counts(store)
+      return_more(edit rng, edit store)
+      compare_counts(store)
+      change_catalog(edit rng, edit store)
+    }
+
+    compare_counts(store)
+    compare_jobs(store)
   })
 }
