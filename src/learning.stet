@@ -7,33 +7,79 @@ import ./history { Entry }
 import ./jobs { Job }
 import ./pairs
 
+// Beyond the 72 hours after a change, this many receipts are read at first for each changed one.
+const first_look_ahead = 20
+
+// And about this many are read at most, in all.
+const max_read_ahead = 20_000
+
 // Call this after receipts are added, have parts returned, or have a part whose type has changed.
+// A change can move all of its customer's later jobs, but seldom does. So it's followed a stretch
+// at a time, for as long as it makes a difference.
 pub fn relearn(turn: Turn, edit tx: Tx, receipt_ids: [Text]) {
-  changed = Set.of(receipt_ids)
-  entries = history.entries(edit tx, receipts_in_reach(edit tx, receipt_ids))
+  var changed = Set.of(receipt_ids), look_ahead = first_look_ahead
+  while not changed.is_empty() {
+    look_ahead = min(look_ahead, max_read_ahead.ceil_div(changed.size))
+    changed = relearn_stretches(turn, edit tx, changed, look_ahead)
+
+    // Few long stretches are best, since a count gets slower to update each time in a transaction.
+    look_ahead *= 4
+  }
+}
+
+// Regroups a stretch of each buyer's receipts from their first changed one. Returns the receipts to
+// go on from.
+fn relearn_stretches(turn: Turn, edit tx: Tx, changed: Set<Text>, look_ahead: Int) -> Set<Text> {
+  entries = history.entries(edit tx, receipts_in_reach(edit tx, changed.keys(), look_ahead))
+  var left = changed.difference(Set.of(entries.map(entry => entry.sale.id)))
   var stale = List<Job>(), fresh = List<Job>()
-  for own in entries.chunks_by(entry => buyer(entry.sale)) {
-    (before, after) = (history.saved_jobs(own), regroup(own, changed))
-    stale.append(differing(before, after, changed))
-    fresh.append(differing(after, before, changed))
+  for stretch in entries.chunks_by(entry => buyer(entry.sale)) {
+    first_changed = stretch.find_where(entry => changed.has(entry.sale.id))
+      else panic("a buyer is only in reach through a changed receipt")
+    (before, after) = (history.saved_jobs(stretch), regroup(stretch, first_changed))
+    (removed, added) = (differing(before, after, changed), differing(after, before, changed))
+    asked_for = look_ahead * stretch.count(entry => changed.has(entry.sale.id))
+    if resume_from(stretch[first_changed..], asked_for, removed + added) is some(id) {
+      left.add(id)
+    }
+
+    stale.append(removed)
+    fresh.append(added)
   }
 
   remove_jobs(turn, edit tx, stale)
   save_jobs(turn, edit tx, fresh)
+  left
 }
 
-// A changed receipt can join a job that was open at its time, and can move the start of each of its
-// customer's later jobs.
-fn receipts_in_reach(edit tx: Tx, changed: [Text]) -> List<Text> {
+// A customer's stretch has all of each job that was open at their first changed receipt, and the
+// next few receipts in the order of `history.entries`.
+fn receipts_in_reach(edit tx: Tx, changed: [Text], look_ahead: Int) -> List<Text> {
   tx.all<Text>("""
     select id from {access.receipts()} where id = any({changed}) and customer is null
     union all
-    select id from {access.receipts()} join (
-      select customer, min(sold_at) as changed_at
+    select stretch.id from (
+      select customer, min(sold_at) as changed_at, count(*) as changes
       from {access.receipts()} where id = any({changed}) group by customer
-    ) earliest using (customer)
-    where sold_at >= changed_at - {jobs.window}
+    ) earliest cross join lateral (
+      (select id from {access.receipts()} where customer = earliest.customer
+        and sold_at between earliest.changed_at - {jobs.window} and earliest.changed_at + {jobs.window})
+      union all
+      (select id from {access.receipts()} where customer = earliest.customer
+        and sold_at > earliest.changed_at + {jobs.window}
+        order by sold_at, id collate "C" limit earliest.changes * {look_ahead})
+    ) stretch
     """)
+}
+
+// The id of a stretch's last receipt, if later ones may have to move. They can't unless one of the
+// `altered` jobs is still open. `placed` is the stretch from its first changed receipt on, and has
+// all the rest if fewer than `asked_for` were read ahead.
+fn resume_from(placed: [Entry], asked_for: Int, altered: [Job]) -> Text? {
+  (first, last) = (placed[0].sale, placed[placed.size - 1].sale)
+  read_ahead = placed.count(entry => entry.sale.sold_at - first.sold_at > jobs.window)
+  is_unsettled = altered.any(job => last.sold_at - job.started_at() <= jobs.window)
+  if read_ahead >= asked_for and is_unsettled { last.id } else { none }
 }
 
 type Buyer = customer(Text) | walk_in(receipt_id: Text)
@@ -43,9 +89,7 @@ fn buyer(sale: jobs.Sale) -> Buyer {
 }
 
 // The sales before a buyer's first changed one stay where they are, and the rest are placed afresh.
-fn regroup(entries: [Entry], changed: Set<Text>) -> List<Job> {
-  first_changed = entries.find_where(entry => changed.has(entry.sale.id))
-    else panic("a buyer is only in reach through a changed receipt")
+fn regroup(entries: [Entry], first_changed: Size) -> List<Job> {
   var grouped = history.saved_jobs(entries[..first_changed])
   for entry in entries[first_changed..] { jobs.place(edit grouped, entry.sale) }
   grouped

@@ -63,7 +63,9 @@ test "correcting a part's type corrects the jobs that it was sold for" {
 
 fn count_in_reach(receipt_id: Text) -> Int {
   with db.Pool = db.new_pool(), db.Db = test_db.of_scene() {
-    db.snapshot(tx => receipts_in_reach(edit tx, [receipt_id]).size) catch e { panic("{e}") }
+    db.snapshot(tx => receipts_in_reach(edit tx, [receipt_id], first_look_ahead).size) catch e {
+      panic("{e}")
+    }
   }
 }
 
@@ -75,5 +77,22 @@ test "what's read at once for an old receipt doesn't grow with its customer's hi
     at_first = sales[..50].map(sale => count_in_reach(sale.id))
     load("receipts", sales[150..])
     expect sales[..50].map(sale => count_in_reach(sale.id)) == at_first
+  })
+}
+
+// The civic's jobs have two receipts each, and all move. Each of the f150's receipts comes between
+// two of the new jobs, and one of those ends a stretch.
+test "a job that's broken up at the end of a stretch loses none of its later receipts" {
+  var sales = List.filled_by(39, i => receipt("c{i + 1}", "garage", 40h * (i + 1), "pump-1"))
+  extra = each(0..3)
+  for i in 0..20 {
+    belt = receipt("f{i}", "garage", 75h + 80h * max(i - extra, 0), "belt-2")
+    sales.push(shop.Receipt { ..belt, vehicle: "f150" })
+  }
+
+  with_catalog(() => {
+    load("receipts", sales)
+    load("receipts", [receipt("c0", "garage", 0s, "pump-1")])
+    for i in 0..40 by 2 { expect job_of("c{i}") == "c{i} c{i + 1} pump:1" }
   })
 }

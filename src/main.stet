@@ -24,8 +24,8 @@ import ./reminders
 import ./reports
 import ./returns
 
-// A change to an old receipt reads all of its customer's later ones, so a load may need much more
-// memory than its body suggests. Only one runs at a time.
+// A load also reads the receipts around each one that it changes, so it may need much more memory
+// than its body suggests. Only one runs at a time.
 const load_limits = http.Options { max_body: 1 << 20, time_limit: 10m, cpu: 2s, memory: 1 << 30 }
 
 fn add_routes(edit router: http.Router<access.Bearer>) {
