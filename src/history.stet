@@ -41,14 +41,16 @@ fn SaleRow.entry(self) -> Entry {
 
 // In order of customer, and then of time. The id breaks ties, so that the order of loading can't.
 pub fn entries(edit tx: Tx, receipt_ids: [Text]) -> List<Entry> {
+  // Each line looks up its own part. Given a join, a database that has no statistics yet reads the
+  // whole catalog for each receipt.
   rows = tx.all<SaleRow>("""
     select receipt.*, job_receipt.job_id, lines.*
     from {access.receipts()}
     left join {access.job_receipts()} on job_receipt.receipt_id = receipt.id
     cross join lateral (
-      select array_agg(part_type) as part_types, array_agg(quantity) as bought,
-        array_agg(returned) as returned
-      from {access.receipt_lines()} join {access.parts()} using (sku)
+      select array_agg(quantity) as bought, array_agg(returned) as returned, array_agg(
+        (select part_type from {access.parts()} where part.sku = receipt_line.sku)) as part_types
+      from {access.receipt_lines()}
       where receipt_line.receipt_id = receipt.id group by receipt_line.receipt_id
     ) lines
     where receipt.id = any({receipt_ids})
