@@ -11,11 +11,17 @@ SPEC.md is silent on these. Each has the answer that the program gives today.
 - **How long is a repair?** 72 hours from its first receipt. Anything bought for the same vehicle in
   that time is part of it, so wipers bought the day after a pump count as forgotten.
 - **How much is "extra weight"?** A job in which the customer came back for the part counts three times.
-- **Is an exchanged part a forgotten one?** No. If the wrong gasket is bought with the pump and
-  swapped later, the job has a gasket from its first trip.
+- **Is an exchanged part a forgotten one?** Not if something else on its receipt was kept, as when the
+  wrong gasket is bought with the pump. But a receipt that's returned in full counts for nothing. So if
+  someone buys a pump, comes back for a gasket and then swaps the pump, the pump is reported as
+  forgotten and the gasket isn't. Counting that receipt as a trip would mend this, but would let a
+  voided sale make other parts look forgotten.
+- **Can a universal part be marked as not fitting one vehicle?** No. `fits: false` is accepted for it,
+  but only withdraws a fitment, so the part is still suggested. It could be refused, or kept as an exception.
 - **What if only some units are returned?** The part counts as long as one unit is kept.
 - **Is every job a repair?** One with more than 50 part types is taken for a garage's stock order. It
   can be looked up, but isn't learned from, reported, or taken as already bought for a reminder.
+  If it names no vehicle, the garage's next repair can still join it, and is then left out with it.
 - **May a manager see other branches?** Yes, all of them. What's learned is shared by all branches too.
 
 ## Rules that must always hold
@@ -26,7 +32,7 @@ SPEC.md is silent on these. Each has the answer that the program gives today.
    whatever order its receipts are sent.
 5. A part that was returned doesn't count.
 6. A part that customers came back for ranks above one that sells as often but isn't forgotten.
-7. A job never mixes two customers or two vehicles.
+7. A job never mixes receipts that name two customers or two vehicles.
 
 ## Other rules
 - A receipt joins its customer's open job for the same vehicle. If just one of the two names a vehicle,
@@ -44,5 +50,6 @@ SPEC.md is silent on these. Each has the answer that the program gives today.
   more than was kept gets 409, and the same key twice in one batch gets 400.
 - Codes and ids are compared exactly, and have 1 to 100 bytes with no space at either end. A name has
   up to 200 characters, a receipt or a basket up to 1,000 lines, and a line up to a million units.
+  A basket also has to fit in 32 KB of headers, or gets 414.
 - Loads take turns, and one may take ten minutes including its wait. Reminders and reports don't wait for them.
 - A write whose token is replaced while it waits gets 401. One that has already begun is finished.

@@ -25,7 +25,7 @@ pub data Sale {
 }
 
 pub type Job { pub readonly sales: List<Sale>, pub readonly vehicle: Text? } where sales.size > 0
-  // A job never mixes two customers or two vehicles. Two walk-ins may be different people.
+  // Its sales never name two customers or two vehicles. Two walk-ins may be different people.
   claim every sale in @sales { sale.customer == @sales[0].customer }
   claim every sale in @sales { sale.vehicle is none or sale.vehicle == @vehicle }
   claim @sales[0].customer is not none or @sales.size == 1
