@@ -3,14 +3,6 @@
 ## Open questions
 SPEC.md is silent on these. Each has the answer that the program gives today.
 
-- **Is a type that's in nearly every larger job a towel, or the store's only repair?** The counts can't
-  tell. It calls for a type that's in most of those jobs and never in one without it. So a store whose
-  only repair is a pump gets its gasket, but not a hose that a third of them need. And if every repair
-  has towels and most have gloves, towels call for gloves. Without this exception, a store would get no
-  reminders until it had two kinds of repair.
-- **How long is a repair?** 72 hours from its first receipt. Anything bought for the same vehicle in
-  that time is part of it, so wipers bought the day after a pump count as forgotten.
-- **How much is "extra weight"?** A job in which the customer came back for the part counts three times.
 - **Is an exchanged part a forgotten one?** Not if something else on its receipt was kept, as when the
   wrong gasket is bought with the pump. But a receipt that's returned in full counts for nothing. So if
   someone buys a pump, comes back for a gasket and then swaps the pump, the pump is reported as
@@ -18,11 +10,8 @@ SPEC.md is silent on these. Each has the answer that the program gives today.
   voided sale make other parts look forgotten.
 - **Can a universal part be marked as not fitting one vehicle?** No. `fits: false` is accepted for it,
   but only withdraws a fitment, so the part is still suggested. It could be refused, or kept as an exception.
-- **What if only some units are returned?** The part counts as long as one unit is kept.
-- **Is every job a repair?** One with more than 50 part types is taken for a garage's stock order. It
-  can be looked up, but isn't learned from, reported, or taken as already bought for a reminder.
-  If it names no vehicle, the garage's next repair can still join it, and is then left out with it.
-- **May a manager see other branches?** Yes, all of them. What's learned is shared by all branches too.
+- **May a repair join a stock order?** If the order names no vehicle, the garage's next repair can join
+  it, and is then left out with it.
 
 ## Rules that must always hold
 1. I'm never told to offer a part that doesn't fit the customer's vehicle.
@@ -35,6 +24,17 @@ SPEC.md is silent on these. Each has the answer that the program gives today.
 7. A job never mixes receipts that name two customers or two vehicles.
 
 ## Other rules
+- Anything bought for the same vehicle within a repair's 72 hours is part of it, so wipers bought the
+  day after a pump count as forgotten.
+- A job with more than 50 part types isn't a repair. It can be looked up, but isn't learned from,
+  reported, or taken as already bought for a reminder.
+- A part counts as long as one unit of it is kept.
+- The "extra weight" is that a job in which the customer came back for the part counts three times.
+- Counts can't tell a towel from a store's only repair. So a type that's in nearly every larger job calls
+  for one that's in most of those jobs, and never in one without it. A store whose only repair is a pump
+  gets its gasket, but not a hose that a third of them need. And if every repair has towels and most have
+  gloves, towels call for gloves.
+- A manager sees every branch, and what's learned is shared by all of them.
 - A receipt joins its customer's open job for the same vehicle. If just one of the two names a vehicle,
   they're matched only when the customer has no other open job.
 - A receipt that's returned in full is in no job, and isn't a trip.
