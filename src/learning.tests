@@ -2,21 +2,10 @@ import keys
 import server/db
 import server/scenarios
 import server/test_db
-import ./shop { admin, give_back, load, receipt, with_catalog }
+import ./shop { admin, give_back, job_of, load, receipt, with_catalog }
 
 with scenarios
 with Keys, keys.KeyChecks = shop.test_keys()
-
-// The receipts and the parts of a receipt's job, as in "a b pump:1 gasket:2".
-fn job_of(receipt_id: Str) -> Text {
-  job = admin().get("/job?receipt={receipt_id}")
-  receipts = List.filled_by(job.int_at("receipts.size"), i => job.text_at("receipts.{i}"))
-  parts = List.filled_by(job.int_at("parts.size"), i => {
-    "{job.text_at("parts.{i}.part_type")}:{job.int_at("parts.{i}.trip")}"
-  })
-
-  (receipts + parts).join(" ")
-}
 
 test "an afternoon's gasket joins the morning's pump, even if it's loaded first" {
   with_catalog(() => {

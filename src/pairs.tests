@@ -37,10 +37,8 @@ test "a comeback counts toward the later part, until that's returned" {
 
 test "a stock order isn't counted" {
   with_catalog(() => {
-    codes = List.filled_by(51, i => "t{i}")
-    load("part_types", codes.map(code => shop.PartType { code, name: code }))
-    load("parts", codes.map(code => shop.Part { sku: code, part_type: code }))
-    load("receipts", [receipt("a", "garage", 9h, codes.join(" "))])
+    others = shop.load_other_types(51)
+    load("receipts", [receipt("a", "garage", 9h, others)])
     expect counts() == "" and total() == "0"
     load("returns", [give_back("r", "a", "t0")])
     expect stored("select sum(jobs) from pair") == "2500" and total() == "1"

@@ -1,6 +1,6 @@
 import keys
 import server/scenarios
-import ./shop { admin, give_back, load, receipt, refusal }
+import ./shop { admin, give_back, load, receipt, refusal, suggested }
 
 with scenarios
 with Keys, keys.KeyChecks = shop.test_keys()
@@ -22,12 +22,6 @@ fn with_history(scene: fn()) {
     load("receipts", sales)
     scene()
   })
-}
-
-// The SKUs that are suggested, in order.
-fn suggested(query: Str) -> Text {
-  reply = json.decode<Reminders>(admin().get("/reminders?{query}").body) catch e { panic("{e}") }
-  reply.reminders.flat_map(reminder => reminder.parts.map(part => part.sku)).join(" ")
 }
 
 test "a pump calls for the forgotten gasket first, and never for towels" {
@@ -100,10 +94,8 @@ test "what a customer has already bought for this job counts as in the basket" {
 
 test "a garage's stock order neither hides a repair's reminders nor adds others" {
   with_history(() => {
-    codes = List.filled_by(49, i => "t{i}")
-    load("part_types", codes.map(code => shop.PartType { code, name: code }))
-    load("parts", codes.map(code => shop.Part { sku: code, part_type: code }))
-    order = receipt("order", "garage", 0s, "gasket-2 belt-2 {codes.join(" ")}")
+    others = shop.load_other_types(49)
+    order = receipt("order", "garage", 0s, "gasket-2 belt-2 {others}")
     load("receipts", [shop.Receipt { ..order, vehicle: none, sold_at: Clock.now() - 24h }])
     expect suggested("vehicle=civic&sku=pump-1&customer=garage") == "gasket-1 coolant-1"
     expect suggested("vehicle=civic&sku=wiper-1&customer=garage") == ""

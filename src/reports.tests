@@ -1,6 +1,6 @@
 import keys
 import server/scenarios
-import ./shop { admin, give_back, load, receipt }
+import ./shop { admin, give_back, load, receipt, report }
 
 with scenarios
 with Keys, keys.KeyChecks = shop.test_keys()
@@ -20,19 +20,6 @@ fn with_comebacks(scene: fn()) {
     ])
     scene()
   })
-}
-
-fn report(query: Str) -> Text {
-  reply = json.decode<ForgottenReport>(admin().get("/forgotten?{query}").body) catch e {
-    panic("{e}")
-  }
-
-  reply.branches
-    .map(each => {
-      parts = each.parts.map(part => "{part.part_type} {part.forgotten}/{part.jobs}")
-      "{each.branch}: {parts.join(", ")}"
-    })
-    .join("; ")
 }
 
 test "a forgotten part counts once, at the branch of the first trip" {
@@ -58,10 +45,8 @@ test "the report can be narrowed by branch, date and length" {
 
 test "a job isn't reported while it has over 50 types" {
   with_comebacks(() => {
-    codes = List.filled_by(49, i => "t{i}")
-    load("part_types", codes.map(code => shop.PartType { code, name: code }))
-    load("parts", codes.map(code => shop.Part { sku: code, part_type: code }))
-    load("receipts", [receipt("d3", "di", 24h, codes.join(" "))])
+    others = shop.load_other_types(49)
+    load("receipts", [receipt("d3", "di", 24h, others)])
     expect report("branch=south") == ""
     load("returns", [give_back("r", "d3", "t0")])
     expect report("branch=south") == "south: hose 1/1"

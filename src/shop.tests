@@ -94,6 +94,14 @@ pub fn load_catalog() {
   }
 }
 
+// Adds the types t0, t1 and so on, each with one part of the same code. Returns the SKUs, as words.
+pub fn load_other_types(count: Size) -> Text {
+  codes = List.filled_by(count, i => "t{i}")
+  load("part_types", codes.map(code => PartType { code, name: code }))
+  load("parts", codes.map(code => Part { sku: code, part_type: code }))
+  codes.join(" ")
+}
+
 pub fn with_catalog(scene: fn()) {
   with_server(() => {
     load_catalog()
@@ -127,4 +135,44 @@ pub data Return is Json { id: Text, receipt: Text, lines: List<Line> }
 
 pub fn give_back(id: Str, receipt_id: Str, skus: Str) -> Return {
   Return { id, receipt: receipt_id, lines: lines(skus) }
+}
+
+// ## Answers
+
+// The path of each item of a list in a reply.
+fn items(reply: Reply, list: Str) -> List<Text> {
+  List.filled_by(reply.int_at("{list}.size"), i => "{list}.{i}")
+}
+
+// The SKUs that are suggested, in order.
+pub fn suggested(query: Str) -> Text {
+  reply = admin().get("/reminders?{query}")
+  parts = items(reply, "reminders").flat_map(reminder => items(reply, "{reminder}.parts"))
+  parts.map(part => reply.text_at("{part}.sku")).join(" ")
+}
+
+// The receipts and the parts of a receipt's job, as in "a b pump:1 gasket:2".
+pub fn job_of(receipt_id: Str) -> Text {
+  job = admin().get("/job?receipt={receipt_id}")
+  receipts = items(job, "receipts").map(id => job.text_at(id))
+  parts = items(job, "parts").map(part => {
+    "{job.text_at("{part}.part_type")}:{job.int_at("{part}.trip")}"
+  })
+
+  (receipts + parts).join(" ")
+}
+
+// The forgotten parts, as in "north: gasket 2/3, belt 1/1; south: hose 1/1".
+pub fn report(query: Str) -> Text {
+  reply = admin().get("/forgotten?{query}")
+  branches = items(reply, "branches").map(branch => {
+    parts = items(reply, "{branch}.parts").map(part => {
+      (forgotten, jobs) = (reply.int_at("{part}.forgotten"), reply.int_at("{part}.jobs"))
+      "{reply.text_at("{part}.part_type")} {forgotten}/{jobs}"
+    })
+
+    "{reply.text_at("{branch}.branch")}: {parts.join(", ")}"
+  })
+
+  branches.join("; ")
 }
