@@ -1,0 +1,53 @@
+// The owner's cases, which each start from the example in README.md.
+import keys
+import server/scenarios
+import ./shop { Fitment, Part, Receipt, load, suggested }
+
+with scenarios
+with Keys, keys.KeyChecks = shop.test_keys()
+
+// A sale to a new customer at a new branch, `after` 2027-01-04 09:00.
+fn sale(id: Str, after: Duration, skus: Str, vehicle: Text? = "civic-2014") -> Receipt {
+  Receipt { ..shop.receipt(id, "cy", 81h + after, skus), branch: "east", vehicle }
+}
+
+// Ten customers came back for a gasket. G1 is universal, and P2 and G2 have no fitments.
+fn with_example(scene: fn()) {
+  var sales = List<Receipt>()
+  for n in 1..=10 {
+    sales.push(Receipt { ..sale("a{n}", 0s, "P1"), branch: "north", customer: "ann{n}" })
+    sales.push(Receipt { ..sale("b{n}", 6h, "G1"), branch: "north", customer: "ann{n}" })
+    sales.push(Receipt { ..sale("c{n}", 3h, "W1"), branch: "north", customer: "bo{n}" })
+  }
+
+  shop.with_server(() => {
+    load("part_types", ["pump", "gasket", "wiper"].map(code => shop.PartType { code, name: code }))
+    load("parts", [
+      Part { sku: "P1", part_type: "pump" },
+      Part { sku: "P2", part_type: "pump" },
+      Part { sku: "G1", part_type: "gasket", is_universal: true },
+      Part { sku: "G2", part_type: "gasket" },
+      Part { sku: "W1", part_type: "wiper" },
+    ])
+    load("fitments", ["P1", "G1"].map(sku => Fitment { sku, vehicle: "civic-2014" }))
+    load("receipts", sales)
+    scene()
+  })
+}
+
+// What's suggested with a pump for the civic, for no vehicle and for a golf.
+fn offers() -> List<Text> {
+  ["civic-2014", "", "golf"].map(vehicle => suggested("sku=P1&vehicle={vehicle}"))
+}
+
+test "a universal part that doesn't fit the civic isn't offered for it, until it does" {
+  with_example(() => {
+    load("fitments", [Fitment { sku: "G1", vehicle: "civic-2014", fits: false }])
+    load("parts", [Part { sku: "G1", part_type: "gasket", is_universal: true }])
+    expect offers() == ["", "", "G1"]
+    load("fitments", [Fitment { sku: "G2", vehicle: "civic-2014" }])
+    expect offers() == ["G2", "", "G1"]
+    load("fitments", [Fitment { sku: "G1", vehicle: "civic-2014", fits: true }])
+    expect offers() == ["G1 G2", "G1", "G1"]
+  })
+}
