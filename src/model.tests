@@ -17,7 +17,7 @@ const branches: List<Text> = ["east", "north", "south"]
 
 data Store {
   parts: Map<Text, Part> = Map(),
-  fitments: Set<(Text, Text)> = Set(),  // Each is a SKU and a vehicle.
+  fits: Map<(Text, Text), Bool> = Map(),  // The last word on a SKU and a vehicle.
   receipts: List<Receipt> = [],
   returns: List<Return> = [],
 }
@@ -125,12 +125,16 @@ fn score(jobs: [Map<Text, Int>], one: Str, other: Str) -> Int {
 data Offer is Json { sku: Text }
 data Reminder is Json { part_type: Text, because_of: Text, score: Int, parts: List<Offer> }
 
+fn Store.is_known_to_fit(self, part: Part, vehicle: Text?) -> Bool {
+  match vehicle {
+    some(code) => @fits.get((part.sku, code)) else part.is_universal
+    none => part.is_universal and @fits.all((key, fits) => key.0 != part.sku or fits)
+  }
+}
+
 fn Store.offers(self, part_type: Str, vehicle: Text?) -> List<Offer> {
   @parts.values()
-    .filter(part => part.part_type == part_type)
-    .filter(
-      part => part.is_universal or (vehicle is some(code) and @fitments.has((part.sku, code)))
-    )
+    .filter(part => part.part_type == part_type and @is_known_to_fit(part, vehicle))
     .sorted_by(part => part.sku[..])
     .map(part => Offer { sku: part.sku })
 }
@@ -288,13 +292,18 @@ fn Store.put_part(edit self, part: Part) {
   @parts[part.sku] = part
 }
 
+fn Store.put_fitment(edit self, fitment: shop.Fitment) {
+  load("fitments", [fitment])
+  @fits[(fitment.sku, fitment.vehicle)] = fitment.fits
+}
+
 // Part 3 of each type sells rarely, so that it can change type without blurring the kits.
 fn new_store() -> Store {
   var store = Store {}
   for part_type in types {
     for (sku, vehicle) in [("{part_type}-1", "civic"), ("{part_type}-2", "f150")] {
       store.parts[sku] = Part { sku, part_type }
-      store.fitments.add((sku, vehicle))
+      store.fits[(sku, vehicle)] = true
     }
 
     store.put_part(Part { sku: "{part_type}-3", part_type })
@@ -311,10 +320,8 @@ fn change_catalog(edit rng: Rng, edit store: Store) {
     is_universal: rng.below(3) == 0,
   })
 
-  (sku, vehicle) = (random_sku(edit rng, random_type(edit rng)), "f150")
-  fits = rng.below(2) == 0
-  load("fitments", [shop.Fitment { sku, vehicle, fits }])
-  if fits { store.fitments.add((sku, vehicle)) } else { store.fitments.swap_remove((sku, vehicle)) }
+  sku = random_sku(edit rng, random_type(edit rng))
+  store.put_fitment(shop.Fitment { sku, vehicle: "f150", fits: rng.below(2) == 0 })
 }
 
 // ## Comparing them
@@ -414,6 +421,35 @@ test "the server agrees with the model" {
     compare_reminders(edit rng, store)
     compare_jobs(store)
     compare_reports(store)
+  })
+}
+
+// A pump calls for four types, so the last is only suggested if another has no part left.
+test "after each change to what fits, the reminders are the model's" {
+  set_time_limit(5m)
+  var rng = random.new(each(1, 2))
+  shop.with_catalog(() => {
+    var store = new_store()
+    store.receipts = List.filled_by(20, i => {
+      kit = if i < 8 { "pump-1 belt-1 coolant-1 gasket-1 hose-1" } else { "wiper-1" }
+      shop.receipt("r{i}", "c{i}", 9h, kit)
+    })
+
+    load("receipts", store.receipts)
+    jobs = store.jobs()
+    vehicles: List<Text?> = [none, "civic", "f150", "golf"]
+    for _ in 0..80 {
+      part_type = types[rng.below(4)]
+      sku = random_sku(edit rng, part_type)
+      match random_vehicle(edit rng) {
+        some(vehicle) => store.put_fitment(shop.Fitment { sku, vehicle, fits: rng.below(2) == 0 })
+        none => store.put_part(Part { sku, part_type, is_universal: rng.below(4) > 0 })
+      }
+
+      for sale in vehicles.map(vehicle => sale_now("pump-1", vehicle)) {
+        expect given_reminders(sale) == store.reminders(jobs, sale)
+      }
+    }
   })
 }
 
