@@ -8,13 +8,11 @@ SPEC.md is silent on these. Each has the answer that the program gives today.
   someone buys a pump, comes back for a gasket and then swaps the pump, the pump is reported as
   forgotten and the gasket isn't. Counting that receipt as a trip would mend this, but would let a
   voided sale make other parts look forgotten.
-- **Can a universal part be marked as not fitting one vehicle?** No. `fits: false` is accepted for it,
-  but only withdraws a fitment, so the part is still suggested. It could be refused, or kept as an exception.
 - **May a repair join a stock order?** If the order names no vehicle, the garage's next repair can join
   it, and is then left out with it.
 
 ## Rules that must always hold
-1. I'm never told to offer a part that doesn't fit the customer's vehicle.
+1. I'm never told to offer a part that doesn't fit the customer's vehicle, or that I last said doesn't.
 2. I'm never told to offer a type of part that's already in the basket, and I get three reminders at most.
 3. Nothing is suggested just because it's popular.
 4. A job counts once for a pair of part types, whatever the quantities, and however often or in
@@ -43,7 +41,7 @@ SPEC.md is silent on these. Each has the answer that the program gives today.
 - A tie between reminders goes to the one with more comebacks, and then by the type's code.
 - A receipt that's dated ahead of the server's clock isn't taken as already bought until that time.
 - A reminder lists the first ten parts that fit, by SKU. With no vehicle, or one that has no
-  fitments, only universal parts fit.
+  fitments, only universal parts fit. A type with no part that fits gives up its place.
 - A catalog item that's sent again replaces the old one. Changing a part's type also changes its past sales.
 - A receipt or a return can't be changed: other contents under its id get 409. To void a receipt, return it.
 - An unknown SKU or part type gets 422, as does a return of what its receipt didn't sell. Returning

@@ -38,7 +38,7 @@ fn load_part_types(turn: Turn, edit tx: Tx, batch: PartTypeBatch) -> Saved {
   Saved { saved: batch.part_types.size }
 }
 
-// A universal part, such as a hose clamp, fits every vehicle without being in the fitment table.
+// A universal part, such as a hose clamp, fits any vehicle unless a fitment says that it doesn't.
 data Part is Json, Row { sku: Code, part_type: Code, name: Name, is_universal: Bool = false }
 data PartBatch is Json { parts: List<Part> }
 
@@ -75,9 +75,8 @@ pub fn loaded_skus(turn: Turn, edit tx: Tx, skus: [Text]) -> Set<Text> {
   Set.of(tx.all<Text>("select sku from {turn.parts()} where sku = any({skus})"))
 }
 
-// With `fits` false, it withdraws a fitment that was loaded before.
-data Fitment is Json { sku: Code, vehicle: Code, fits: Bool = true }
-Fitment is Row { skip fits }
+// The last word on a SKU and a vehicle. It stands even if the part is universal.
+data Fitment is Json, Row { sku: Code, vehicle: Code, fits: Bool = true }
 data FitmentBatch is Json { fitments: List<Fitment> }
 
 fn load_fitments(turn: Turn, edit tx: Tx, batch: FitmentBatch) -> Saved {
@@ -85,12 +84,10 @@ fn load_fitments(turn: Turn, edit tx: Tx, batch: FitmentBatch) -> Saved {
   skus: List<Text> = batch.fitments.map(fitment => fitment.sku)
   inputs.refuse_unknown("fitments", "sku", skus, loaded_skus(turn, edit tx, skus))
 
-  _ = tx.insert_all(turn.fitments(), batch.fitments.filter(fitment => fitment.fits), "do nothing")
-  withdrawn = batch.fitments.filter(fitment => not fitment.fits)
-  tx.execute("""
-    delete from {turn.fitments()} where (vehicle, sku) in (select * from unnest(
-      {withdrawn.map(fitment => fitment.vehicle)}::text[],
-      {withdrawn.map(fitment => fitment.sku)}::text[]))
-    """)
+  _ = tx.insert_all(
+    turn.fitments(),
+    batch.fitments,
+    "(vehicle, sku) do update set fits = excluded.fits",
+  )
   Saved { saved: batch.fitments.size }
 }

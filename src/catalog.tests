@@ -48,7 +48,7 @@ test "fitments can be added, repeated and withdrawn" {
       shop.Fitment { sku: "pump-2", vehicle: "f150" },
       shop.Fitment { sku: "pump-1", vehicle: "civic", fits: false },
     ])
-    expect stored("select sku, vehicle from fitment where sku like 'pump%' order by sku")
-      == "pump-1 accord, pump-2 f150"
+    expect stored("select sku, vehicle, fits from fitment where sku like 'pump%' order by 1, 2")
+      == "pump-1 accord t, pump-1 civic f, pump-2 f150 t"
   })
 }

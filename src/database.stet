@@ -159,5 +159,13 @@ pub Migrations is db.Schema {
     ).ignorable(),
     db_rules.on_update("return_is_never_changed", "return_line", "false").ignorable(),
     db_rules.on_delete("return_is_never_deleted", "return_line", "false").ignorable(),
+
+    // An older build would take a row that says "doesn't fit" for a fitment.
+    db.step("add_fitment_fits", "alter table fitment add fits boolean not null default true")
+      .block_rollback(),
+    db.step(
+      "index_misfits",
+      "create index concurrently if not exists misfits on fitment (sku, vehicle) where not fits",
+    ),
   ]
 }

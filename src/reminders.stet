@@ -26,17 +26,20 @@ data Part is Row {
   name: Text,
   part_type: Text = "",
   is_universal: Bool = false,
-  listed_for: Text?,  // The vehicle in the fitment that found it.
+  listed_for: Text?,         // The vehicle in the fitment that found it.
+  misfits: List<Text> = [],  // The vehicles that it was last said not to fit.
 }
 
 Part is Json {
   skip part_type
   skip is_universal
   skip listed_for
+  skip misfits
 }
 
 fn Part.fits(self, vehicle: Text?) -> Bool {
-  @is_universal or (vehicle is not none and @listed_for == vehicle)
+  code = vehicle else return @is_universal and @misfits.is_empty()
+  (@is_universal or @listed_for == code) and not @misfits.has(code)
 }
 
 data Reminder is Json {
@@ -55,10 +58,12 @@ spec fn Reminders.offers(self, part_type: Text) -> Bool {
 }
 
 // It lists some parts, and each is of its type, and is universal or has a fitment for the vehicle.
+// If one is known not to fit some vehicle, the customer has named another.
 spec fn Reminder.suits(self, vehicle: Text?) -> Bool {
   @parts.size > 0 and every part in @parts {
     part.part_type == @part_type
       and (part.is_universal or (vehicle is some(code) and part.listed_for == code))
+      and every misfit in part.misfits { vehicle is some(named) and named != misfit }
   }
 }
 
@@ -178,13 +183,24 @@ fn types_of(skus: [Code], rows: [TypedSku]) -> Set<Text> {
   Set.of(rows.map(part => part.part_type))
 }
 
-// With no vehicle, only universal parts are known to fit.
+// The fitments that rule out a universal part. With no vehicle, it could be for any of them.
+fn ruled_out(vehicle: Text?) -> sql.Rows<access.Fitments> {
+  misfits = access.fitments().where("not fits")
+  if vehicle is some(code) { misfits.where("vehicle = {code}") } else { misfits }
+}
+
+// With no vehicle, only universal parts can be known to fit.
 fn parts_that_fit(vehicle: Text?) -> sql.Rows<Part> {
   """
-    select part.*, null as listed_for from {access.parts()} where is_universal
-    union all
-    select part.*, vehicle from {access.parts()} join {access.fitments()} using (sku)
-    where vehicle = {vehicle} and not is_universal
+    select found.*,
+      array(select vehicle from {access.fitments()} where sku = found.sku and not fits) as misfits
+    from (
+      select part.*, null as listed_for from {access.parts()}
+      where is_universal and not exists (select from {ruled_out(vehicle)} where sku = part.sku)
+      union all
+      select part.*, vehicle from {access.parts()} join {access.fitments()} using (sku)
+      where vehicle = {vehicle} and fits and not is_universal
+    ) found
     """
 }
 
