@@ -1,7 +1,7 @@
 // The owner's cases, which each start from the example in README.md.
 import keys
 import server/scenarios
-import ./shop { Fitment, Part, Receipt, load, suggested }
+import ./shop { Fitment, Part, Receipt, admin, job_of, load, report, suggested }
 
 with scenarios
 with Keys, keys.KeyChecks = shop.test_keys()
@@ -49,5 +49,32 @@ test "a universal part that doesn't fit the civic isn't offered for it, until it
     expect offers() == ["G2", "", "G1"]
     load("fitments", [Fitment { sku: "G1", vehicle: "civic-2014", fits: true }])
     expect offers() == ["G1 G2", "G1", "G1"]
+  })
+}
+
+test "a stock order before a repair, or in the middle of it, is a job by itself" {
+  ordered = each(0h, 4h)
+  with_example(() => {
+    load("receipts", [
+      sale("a", ordered, shop.load_other_types(51), none),
+      sale("b", 2h, "P1"),
+      sale("c", 6h, "G1", none),
+    ])
+    order = admin().get("/job?receipt=a")
+    expect order.json_at("receipts") == `["a"]` and order.json_at("is_repair") == "false"
+    expect job_of("b") == "b c pump:1 gasket:2"
+    expect report("branch=east") == "east: gasket 1/1"
+  })
+}
+
+test "a gasket that was bought after a stock order isn't offered again" {
+  with_example(() => {
+    load("receipts", [
+      Receipt { ..sale("a", 0s, shop.load_other_types(51), none), sold_at: Clock.now() - 5h },
+      Receipt { ..sale("b", 0s, "G1"), sold_at: Clock.now() - 3h },
+    ])
+    expect suggested("sku=P1&vehicle=civic-2014&customer=cy") == ""
+    expect suggested("sku=P1&customer=cy") == ""
+    expect suggested("sku=P1&vehicle=civic-2014") == "G1"
   })
 }
