@@ -68,3 +68,23 @@ test "returned parts don't count, and a sale returned in full isn't a trip" {
 test "an exchanged part wasn't forgotten" {
   expect trips([sale("a", 0s, "pump -gasket"), sale("b", 4h, "gasket")]) == "pump:1 gasket:1"
 }
+
+type Hours = Int where 0 <= it <= 80
+type Vehicle = civic | f150
+data Visit { hours_away: Hours, vehicle: Vehicle?, is_order: Bool }
+
+test "stock orders are jobs by themselves, and the others are as they'd be without them" (
+  visits: List<Visit>,
+) {
+  many_types = List.filled_by(51, i => "t{i}").join(" ")
+  sales = List.filled_by(visits.size, i => {
+    after = 1h * visits[..i + 1].sum(visit => visit.hours_away)
+    types = if visits[i].is_order { many_types[..] } else { "pump" }
+    sale("{i}", after, types, visits[i].vehicle.map(vehicle => copy vehicle.name))
+  })
+
+  orders = sales.filter(each => each.lines.size > 1)
+  repairs = sales.filter(each => each.lines.size == 1)
+  expected = jobs_of(repairs) + orders.map(order => Job.new(order))
+  expect jobs_of(sales).sorted_by(job => job.id()) == expected.sorted_by(job => job.id())
+}

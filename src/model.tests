@@ -31,8 +31,14 @@ fn Store.kept(self, receipt: Receipt, part_type: Str) -> Bool {
   @units(receipt.lines, part_type) > refunds.sum(refund => @units(refund.lines, part_type))
 }
 
+fn distinct(codes: [Text]) -> List<Text> { Set.of(codes).keys().sorted() }
+
+fn Store.types_on(self, receipt: Receipt) -> List<Text> {
+  receipt.lines.map(line => @parts[line.sku].part_type)
+}
+
 fn Store.kept_types(self, group: [Receipt]) -> List<Text> {
-  types.filter(part_type => group.any(receipt => @kept(receipt, part_type)))
+  distinct(group.flat_map(receipt => @types_on(receipt).filter(each => @kept(receipt, each))))
 }
 
 fn vehicle_of(group: [Receipt]) -> Text? {
@@ -53,11 +59,11 @@ fn group_to_join(groups: [List<Receipt>], receipt: Receipt) -> Int? {
   if receipt.vehicle is none or vehicle_of(groups[only]) is none { only } else { none }
 }
 
-// The receipts of each job.
+// The receipts of each job, apart from stock orders.
 fn Store.groups(self) -> List<List<Receipt>> {
   var groups = List<List<Receipt>>()
   for receipt in @receipts.sorted_by(each => (each.sold_at, each.id[..])) {
-    if @kept_types([receipt]).is_empty() { continue }
+    if @kept_types([receipt]).size is not 1..=50 { continue }
     if group_to_join(groups, receipt) is some(i) {
       groups[i].push(receipt)
     } else {
@@ -66,6 +72,12 @@ fn Store.groups(self) -> List<List<Receipt>> {
   }
 
   groups
+}
+
+fn Store.orders(self) -> List<Receipt> { @receipts.filter(each => @kept_types([each]).size > 50) }
+
+fn Store.repairs(self) -> List<List<Receipt>> {
+  @groups().filter(group => @kept_types(group).size <= 50)
 }
 
 // The trip of each of a job's types.
@@ -79,7 +91,7 @@ fn Store.trip_of(self, group: [Receipt], part_type: Str) -> Int {
   1 + List.filled_by(first, i => group[i + 1].sold_at - group[i].sold_at).count(gap => gap > 30m)
 }
 
-fn Store.jobs(self) -> List<Map<Text, Int>> { @groups().map(group => @trips(group)) }
+fn Store.jobs(self) -> List<Map<Text, Int>> { @repairs().map(group => @trips(group)) }
 
 // The jobs with both types, and those in which the second came later.
 fn shared(jobs: [Map<Text, Int>], one: Str, other: Str) -> (Int, Int) {
@@ -88,8 +100,9 @@ fn shared(jobs: [Map<Text, Int>], one: Str, other: Str) -> (Int, Int) {
 }
 
 fn pair_counts(jobs: [Map<Text, Int>]) -> Text {
-  types
-    .flat_map(one => types.filter_map(other => {
+  sold = distinct(jobs.flat_map(job => job.keys()))
+  sold
+    .flat_map(one => sold.filter_map(other => {
       (together, later) = shared(jobs, one, other)
       alone = jobs.count(job => job.size == 1 and job.has(one) and job.has(other))
       if together > 0 { some("{one} {other} {together} {later} {alone}") } else { none }
@@ -139,11 +152,12 @@ fn Store.offers(self, part_type: Str, vehicle: Text?) -> List<Offer> {
     .map(part => Offer { sku: part.sku })
 }
 
-// The types in a sale, and those of the job that it would join.
+// The types in a sale, and those of the repair that it would join.
 fn Store.basket(self, sale: Receipt) -> List<Text> {
   own = @receipts.filter(each => each.customer == sale.customer and each.sold_at <= sale.sold_at)
   groups = Store { ..self, receipts: own }.groups()
   joined = group_to_join(groups, sale) else return @kept_types([sale])
+  if @kept_types(groups[joined]).size > 50 { return @kept_types([sale]) }
   @kept_types(groups[joined] + [sale])
 }
 
@@ -175,6 +189,7 @@ data JobView is Json {
   branch: Text,
   vehicle: Text?,
   started_at: Moment,
+  is_repair: Bool,
   receipts: List<Text>,
   parts: List<JobPart>,
 }
@@ -184,6 +199,7 @@ fn Store.view(self, group: [Receipt]) -> JobView {
     branch: group[0].branch,
     vehicle: vehicle_of(group),
     started_at: group[0].sold_at,
+    is_repair: @kept_types(group).size <= 50,
     receipts: group.map(receipt => receipt.id),
     parts: @trips(group)
       .map((part_type, trip) => JobPart { part_type, trip })
@@ -209,7 +225,7 @@ fn report(jobs: [JobView], asked: Question) -> List<BranchReport> {
 }
 
 fn most_forgotten(bought: [JobPart]) -> List<Forgotten> {
-  types
+  distinct(bought.map(part => part.part_type))
     .map(part_type => {
       own = bought.filter(part => part.part_type == part_type)
       Forgotten { part_type, forgotten: own.count(part => part.trip > 1), jobs: own.size }
@@ -370,7 +386,8 @@ fn compare_counts(store: Store) {
 }
 
 fn compare_jobs(store: Store) {
-  jobs = store.groups().map(group => store.view(group))
+  orders = store.orders().map(order => store.view([order]))
+  jobs = orders + store.groups().map(group => store.view(group))
   for receipt in store.receipts {
     reply = admin().get("/job?receipt={receipt.id}")
     match jobs.first_where(job => job.receipts.has(receipt.id)) {
@@ -390,7 +407,7 @@ fn given_report(asked: Question) -> List<BranchReport> {
 
 // Some jobs start at the very moment that the 25th begins, and some just as the 27th is over.
 fn compare_reports(store: Store) {
-  jobs = store.groups().map(group => store.view(group))
+  jobs = store.repairs().map(group => store.view(group))
   all = Question { branch: none, from: none, to: none, limit: 10 }
   (from, to) = (Date.of(2027, 2, 25), Date.of(2027, 2, 27))
   expect not report(jobs, all).is_empty()
@@ -421,6 +438,46 @@ test "the server agrees with the model" {
     compare_reminders(edit rng, store)
     compare_jobs(store)
     compare_reports(store)
+  })
+}
+
+// It has 49 to 52 types, so one return or one new type can decide whether it's a stock order.
+fn random_order(edit rng: Rng, id: Int, others: Str) -> Receipt {
+  usual = shop.lines("belt-1 hose-1 gasket-3 wiper-1").first_items(1 + rng.below(4))
+  Receipt { ..random_receipt(edit rng, id), lines: usual + shop.lines(others) }
+}
+
+test "the server agrees with the model as receipts become stock orders, and cease to be" {
+  set_time_limit(5m)
+  var rng = random.new(each(1, 2))
+  shop.with_catalog(() => {
+    var store = new_store()
+    others = shop.load_other_types(48)
+    for sku in others.words() { store.parts[sku] = Part { sku, part_type: sku } }
+    for round in 0..20 {
+      store.receipts.push(random_order(edit rng, store.receipts.size, others))
+      load_more(edit rng, edit store)
+      if round % 5 == 4 {
+        store.put_part(Part {
+          sku: "gasket-3",
+          part_type: if round % 2 == 0 { "hose" } else { "gasket" },
+        })
+
+        compare_jobs(store)
+      }
+    }
+
+    compare_counts(store)
+    compare_reminders(edit rng, store)
+    compare_reports(store)
+
+    for order in store.orders()
+        .filter(each => not store.returns.any(refund => refund.id == each.id)) {
+      store.returns.push(random_return(edit rng, order))
+    }
+
+    load("returns", store.returns)
+    compare_jobs(store)
   })
 }
 
