@@ -8,8 +8,6 @@ SPEC.md is silent on these. Each has the answer that the program gives today.
   someone buys a pump, comes back for a gasket and then swaps the pump, the pump is reported as
   forgotten and the gasket isn't. Counting that receipt as a trip would mend this, but would let a
   voided sale make other parts look forgotten.
-- **May a repair join a stock order?** If the order names no vehicle, the garage's next repair can join
-  it, and is then left out with it.
 
 ## Rules that must always hold
 1. I'm never told to offer a part that doesn't fit the customer's vehicle, or that I last said doesn't.
@@ -20,12 +18,14 @@ SPEC.md is silent on these. Each has the answer that the program gives today.
 5. A part that was returned doesn't count.
 6. A part that customers came back for ranks above one that sells as often but isn't forgotten.
 7. A job never mixes receipts that name two customers or two vehicles.
+8. A stock order never joins a repair or splits one.
 
 ## Other rules
 - Anything bought for the same vehicle within a repair's 72 hours is part of it, so wipers bought the
   day after a pump count as forgotten.
 - A job with more than 50 part types isn't a repair. It can be looked up, but isn't learned from,
-  reported, or taken as already bought for a reminder.
+  reported, or taken as already bought for a reminder. One that passes 50 over several receipts stays open.
+- A return or a part's new type can change whether a receipt is a stock order, and its jobs follow.
 - A part counts as long as one unit of it is kept.
 - The "extra weight" is that a job in which the customer came back for the part counts three times.
 - Counts can't tell a towel from a store's only repair. So a type that's in nearly every larger job calls

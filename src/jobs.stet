@@ -7,7 +7,7 @@ pub const window = 72h
 // Someone who pays again within this time never really left.
 const same_trip = 30m
 
-// A job with more types than this is a garage's stock order, which would link them all together.
+// A garage that buys more types than this is stocking up, which mustn't link them all together.
 const max_types_in_repair = 50
 
 pub data Line { part_type: Text, bought: Int, returned: Int }
@@ -24,15 +24,45 @@ pub data Sale {
   lines: List<Line>,
 }
 
-pub type Job { pub readonly sales: List<Sale>, pub readonly vehicle: Text? } where sales.size > 0
+// The part types of which the customer kept at least one unit.
+fn types_kept_from(sales: [Sale]) -> Set<Text> {
+  claim every part_type: Text {
+    result.has(part_type) == any sale in sales {
+      any line in sale.lines { line.part_type == part_type and line.bought > line.returned }
+    }
+  }
+
+  var kept = Set<Text>()
+  for sale in sales {
+    for line in sale.lines {
+      if line.is_kept() { kept.add(line.part_type) }
+    }
+  }
+
+  kept
+}
+
+fn Sale.is_stock_order(self) -> Bool {
+  claim result == (types_kept_from([self]).size > 50)
+
+  types_kept_from([self]).size > max_types_in_repair
+}
+
+// It's `place` that keeps a stock order by itself, and not this type. A saved job has to be read
+// back even when a part's new type has just made a stock order of one of its sales.
+pub type Job { pub readonly sales: List<Sale>, pub readonly vehicle: Text?, is_stock_order: Bool }
+  where sales.size > 0
   // Its sales never name two customers or two vehicles. Two walk-ins may be different people.
   claim every sale in @sales { sale.customer == @sales[0].customer }
   claim every sale in @sales { sale.vehicle is none or sale.vehicle == @vehicle }
   claim @sales[0].customer is not none or @sales.size == 1
   claim every sale in @sales { 0s <= sale.sold_at - @sales[0].sold_at <= 72h }
   claim any sale in @sales { sale.vehicle == @vehicle }
+  claim @is_stock_order == @sales[0].is_stock_order()
 
-pub fn Job.new(take first: Sale) -> Job { Job { vehicle: first.vehicle, sales: [first] } }
+pub fn Job.new(take first: Sale) -> Job {
+  Job { vehicle: first.vehicle, is_stock_order: first.is_stock_order(), sales: [first] }
+}
 
 // A job goes by the id of its first receipt.
 pub fn Job.id(self) -> Str { @sales[0].id }
@@ -60,22 +90,25 @@ spec fn are_in_order(jobs: [Job]) -> Bool {
 }
 
 // Whether a purchase belongs in the job at `index`. If just one of the two names a vehicle, they're
-// only matched when no other job is open.
+// only matched when no other job is open. A stock order is never open.
 spec fn continues(jobs: [Job], index: Int, customer: Text?, vehicle: Text?, at: Moment) -> Bool {
   job = jobs.get(index) else return false
   if customer is none or customer != job.sales[0].customer { return false }
-  if not (0s <= at - job.sales[0].sold_at <= 72h) { return false }
+  if job.is_stock_order or not (0s <= at - job.sales[0].sold_at <= 72h) { return false }
   if vehicle == job.vehicle { return true }
 
-  (vehicle is none or job.vehicle is none)
-    and every other in 0..jobs.size { other == index or at - jobs[other].sales[0].sold_at > 72h }
+  (vehicle is none or job.vehicle is none) and every other in 0..jobs.size {
+    other == index or jobs[other].is_stock_order or at - jobs[other].sales[0].sold_at > 72h
+  }
 }
 
 // Finds the job that a purchase continues, among one customer's jobs in the order that they
 // started.
 pub fn find_open(jobs: [Job], customer: Text?, vehicle: Text?, at: Moment) -> Size? {
   claim if result is some(index) {
-    index < jobs.size and jobs[index].accepts(customer, vehicle, at)
+    index < jobs.size
+      and jobs[index].accepts(customer, vehicle, at)
+      and not jobs[index].is_stock_order
   }
 
   // It's the first such job, and is none only if there isn't one.
@@ -88,9 +121,10 @@ pub fn find_open(jobs: [Job], customer: Text?, vehicle: Text?, at: Moment) -> Si
   }
 
   last_closed = jobs.find_last_where(job => at - job.started_at() > window) else -1
-  open_count = jobs.size - last_closed - 1
+  open_count = jobs[last_closed + 1..].count(job => not job.is_stock_order)
   for index in last_closed + 1..jobs.size {
     job = jobs[index]
+    if job.is_stock_order { continue }
     if job.accepts(customer, vehicle, at) and (open_count == 1 or job.vehicle == vehicle) {
       return index
     }
@@ -130,8 +164,16 @@ pub fn place(edit jobs: List<Job>, sale: Sale) {
     jobs.sum(job => job.sales.size) == (old jobs).sum(job => job.sales.size) + 1
   }
 
-  claim if are_in_order(old jobs) and sale.lines.any(line => line.returned < line.bought) {
+  claim if are_in_order(old jobs)
+      and sale.lines.any(line => line.returned < line.bought)
+      and not sale.is_stock_order() {
     is_placed(old jobs, sale, jobs)
+  }
+
+  // A stock order joins no job, and no sale joins it.
+  claim if sale.is_stock_order() { jobs == old jobs + [Job.new(sale)] }
+  claim every index, job in old jobs {
+    if job.is_stock_order { jobs[index] == job }
   }
 
   // Sales that are placed in order of time keep the jobs in order.
@@ -139,9 +181,10 @@ pub fn place(edit jobs: List<Job>, sale: Sale) {
     are_in_order(jobs) and jobs.all(job => job.started_at() <= sale.sold_at)
   }
 
-  // A customer who is back for the same vehicle within 72 hours never starts another job.
+  // A customer who is back for the same vehicle within 72 hours never starts another repair.
   claim every job in old jobs {
     if are_in_order(old jobs)
+        and not (sale.is_stock_order() or job.is_stock_order)
         and sale.customer is not none
         and (sale.customer, sale.vehicle) == (job.sales[0].customer, job.vehicle)
         and 0s <= sale.sold_at - job.sales[0].sold_at <= 72h {
@@ -150,29 +193,14 @@ pub fn place(edit jobs: List<Job>, sale: Sale) {
   }
 
   if not sale.lines.any(line => line.is_kept()) { return }
+  if sale.is_stock_order() { return jobs.push(Job.new(sale)) }
   match find_open(jobs, sale.customer, sale.vehicle, sale.sold_at) {
     some(index) => jobs[index].add(sale)
     none => jobs.push(Job.new(sale))
   }
 }
 
-// The part types of which the customer kept at least one unit.
-pub fn Job.kept_types(self) -> Set<Text> {
-  claim every part_type: Text {
-    result.has(part_type) == any sale in @sales {
-      any line in sale.lines { line.part_type == part_type and line.bought > line.returned }
-    }
-  }
-
-  var kept = Set<Text>()
-  for sale in @sales {
-    for line in sale.lines {
-      if line.is_kept() { kept.add(line.part_type) }
-    }
-  }
-
-  kept
-}
+pub fn Job.kept_types(self) -> Set<Text> { types_kept_from(@sales) }
 
 // One more than the number of gaps of over half an hour, up to the sale at `index`.
 spec fn Job.trip_of(self, index: Int) -> Int {

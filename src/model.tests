@@ -452,6 +452,7 @@ test "the server agrees with the model as receipts become stock orders, and ceas
   var rng = random.new(each(1, 2))
   shop.with_catalog(() => {
     var store = new_store()
+    store.put_fitment(shop.Fitment { sku: "hose-2", vehicle: "f150", fits: false })
     others = shop.load_other_types(48)
     for sku in others.words() { store.parts[sku] = Part { sku, part_type: sku } }
     for round in 0..20 {
