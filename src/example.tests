@@ -1,7 +1,7 @@
 // The owner's cases, which each start from the example in README.md.
 import keys
 import server/scenarios
-import ./shop { Fitment, Part, Receipt, admin, job_of, load, report, suggested }
+import ./shop { Fitment, Part, Receipt, admin, give_back, job_of, load, report, suggested }
 
 with scenarios
 with Keys, keys.KeyChecks = shop.test_keys()
@@ -76,5 +76,50 @@ test "a gasket that was bought after a stock order isn't offered again" {
     expect suggested("sku=P1&vehicle=civic-2014&customer=cy") == ""
     expect suggested("sku=P1&customer=cy") == ""
     expect suggested("sku=P1&vehicle=civic-2014") == "G1"
+  })
+}
+
+// A customer comes back for a gasket, and later swaps the pump.
+fn load_swap(swapped: Duration, is_returned_first: Bool) {
+  load("receipts", [sale("a", 0s, "P1"), sale("b", 6h, "G1")])
+  if is_returned_first { load("returns", [give_back("r", "a", "P1")]) }
+  load("receipts", [sale("c", swapped, "P2")])
+  if not is_returned_first { load("returns", [give_back("r", "a", "P1")]) }
+}
+
+test "a pump that's swapped within 72 hours wasn't forgotten, and its gasket was" {
+  (swapped, is_returned_first) = (each(24h, 72h), each(false, true))
+  with_example(() => {
+    load_swap(swapped, is_returned_first)
+    expect job_of("b") == "b c pump:1 gasket:2"
+    expect admin().get("/job?receipt=b").text_at("started_at") == "2027-01-04T15:00:00.000Z"
+    expect report("branch=east") == "east: gasket 1/1"
+    expect admin().get("/job?receipt=a").status() == 404
+  })
+}
+
+test "a pump that's bought any later is no replacement" {
+  is_returned_first = each(false, true)
+  with_example(() => {
+    load_swap(72h + 1s, is_returned_first)
+    expect job_of("b") == "b c gasket:1 pump:2"
+  })
+}
+
+test "a gasket that was bought ten minutes after the pump, and swapped, wasn't forgotten" {
+  with_example(() => {
+    load("receipts", [sale("a", 0s, "P1"), sale("b", 10m, "G1"), sale("c", 6h, "G2")])
+    load("returns", [give_back("r", "b", "G1")])
+    expect job_of("a") == "a c gasket:1 pump:1"
+    expect report("") == "north: gasket 10/10"
+  })
+}
+
+test "a returned receipt of another type, or for another vehicle, isn't a trip" {
+  voided = each(sale("a", 0s, "W1"), sale("a", 0s, "P2", "golf"), sale("a", 0s, "P2", none))
+  with_example(() => {
+    load("receipts", [voided, sale("b", 6h, "P1 G1")])
+    load("returns", [give_back("r", "a", voided.lines[0].sku)])
+    expect job_of("b") == "b gasket:1 pump:1"
   })
 }
