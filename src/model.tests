@@ -62,7 +62,7 @@ fn group_to_join(groups: [List<Receipt>], receipt: Receipt) -> Int? {
 // The receipts of each job, apart from stock orders.
 fn Store.groups(self) -> List<List<Receipt>> {
   var groups = List<List<Receipt>>()
-  for receipt in @receipts.sorted_by(each => (each.sold_at, each.id[..])) {
+  for receipt in in_order(@receipts) {
     if @kept_types([receipt]).size is not 1..=50 { continue }
     if group_to_join(groups, receipt) is some(i) {
       groups[i].push(receipt)
@@ -80,9 +80,34 @@ fn Store.repairs(self) -> List<List<Receipt>> {
   @groups().filter(group => @kept_types(group).size <= 50)
 }
 
+fn in_order(receipts: [Receipt]) -> List<Receipt> {
+  receipts.sorted_by(each => (each.sold_at, each.id[..]))
+}
+
+fn Store.replacement(self, receipt: Receipt) -> Receipt? {
+  if receipt.customer is none or not @kept_types([receipt]).is_empty() { return none }
+  possible = @receipts.filter(other => {
+    other.customer == receipt.customer
+      and receipt.sold_at <= other.sold_at <= receipt.sold_at + 72h
+      and other.vehicle == receipt.vehicle
+      and @types_on(receipt).any(part_type => @kept(other, part_type))
+  })
+
+  in_order(possible).first()
+}
+
 // The trip of each of a job's types.
 fn Store.trips(self, group: [Receipt]) -> Map<Text, Int> {
-  Map.of(@kept_types(group), part_type => (part_type, @trip_of(group, part_type)))
+  returned: Set<Text> = Set.of(@returns.map(refund => refund.receipt))
+  exchanged = @receipts.filter(each => {
+    each.customer == group[0].customer
+      and returned.has(each.id)
+      and @replacement(each) is some(replacement)
+      and group.has(replacement)
+  })
+
+  visits = in_order(group + exchanged)
+  Map.of(@kept_types(group), part_type => (part_type, @trip_of(visits, part_type)))
 }
 
 fn Store.trip_of(self, group: [Receipt], part_type: Str) -> Int {
@@ -385,6 +410,15 @@ fn compare_counts(store: Store) {
     == "{jobs.size} {jobs.count(job => job.size == 1)}"
 }
 
+// This is quicker than asking for each receipt's job.
+fn compare_trips(store: Store) {
+  rows = store.groups().sorted_by(group => group[0].id[..]).flat_map(group => {
+    store.trips(group).map((part_type, trip) => "{group[0].id} {part_type} {trip}")
+  })
+
+  expect stored("select * from job_part order by 1, 2") == rows.join(", ")
+}
+
 fn compare_jobs(store: Store) {
   orders = store.orders().map(order => store.view([order]))
   jobs = orders + store.groups().map(group => store.view(group))
@@ -438,6 +472,41 @@ test "the server agrees with the model" {
     compare_reminders(edit rng, store)
     compare_jobs(store)
     compare_reports(store)
+  })
+}
+
+// A few customers buy a part or two at a time, and return nearly half of their receipts. So a
+// replacement is often returned too, loses its type, or gives way to one that's loaded later.
+test "after each change to a history that's full of exchanges, the trips are the model's" {
+  set_time_limit(5m)
+  (step, steps) = each((36h, 8), (24h, 20), (15m, 12))
+  var rng = random.new(steps)
+  shop.with_catalog(() => {
+    var store = new_store()
+    kits = ["pump-1", "gasket-1", "hose-3", "belt-1", "pump-2 hose-3", "gasket-2 belt-2"]
+    for _ in 0..25 {
+      for _ in 0..3 {
+        id = store.receipts.size
+        store.receipts.push(Receipt {
+          ..random_receipt(edit rng, id),
+          customer: if id % 8 == 0 { none } else { "c{id % 2}" },
+          sold_at: first_day + step * rng.below(steps),
+          lines: shop.lines(kits[rng.below(kits.size)]),
+        })
+      }
+
+      load("receipts", store.receipts.last_items(3))
+      compare_trips(store)
+      return_more(edit rng, edit store)
+      compare_trips(store)
+      store.put_part(Part { sku: "hose-3", part_type: random_type(edit rng) })
+      compare_trips(store)
+    }
+
+    compare_counts(store)
+    compare_jobs(store)
+    compare_reports(store)
+    expect store.receipts.count(each => store.replacement(each) is not none) >= 5
   })
 }
 
