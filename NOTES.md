@@ -1,13 +1,7 @@
 # Notes
 
 ## Open questions
-SPEC.md is silent on these. Each has the answer that the program gives today.
-
-- **Is an exchanged part a forgotten one?** Not if something else on its receipt was kept, as when the
-  wrong gasket is bought with the pump. But a receipt that's returned in full counts for nothing. So if
-  someone buys a pump, comes back for a gasket and then swaps the pump, the pump is reported as
-  forgotten and the gasket isn't. Counting that receipt as a trip would mend this, but would let a
-  voided sale make other parts look forgotten.
+None.
 
 ## Rules that must always hold
 1. I'm never told to offer a part that doesn't fit the customer's vehicle, or that I last said doesn't.
@@ -19,6 +13,7 @@ SPEC.md is silent on these. Each has the answer that the program gives today.
 6. A part that customers came back for ranks above one that sells as often but isn't forgotten.
 7. A job never mixes receipts that name two customers or two vehicles.
 8. A stock order never joins a repair or splits one.
+9. The same receipts and returns give the same jobs and trips, in whatever order they're loaded.
 
 ## Other rules
 - Anything bought for the same vehicle within a repair's 72 hours is part of it, so wipers bought the
@@ -35,7 +30,9 @@ SPEC.md is silent on these. Each has the answer that the program gives today.
 - A manager sees every branch, and what's learned is shared by all of them.
 - A receipt joins its customer's open job for the same vehicle. If just one of the two names a vehicle,
   they're matched only when the customer has no other open job.
-- A receipt that's returned in full is in no job, and isn't a trip.
+- A returned part still gives its type's trip if something else on its receipt was kept, as when the
+  wrong gasket is bought with the pump.
+- One receipt can be the replacement for several.
 - A job counts toward the branch and the date of its first receipt, wherever the customer came back to.
 - The report leaves out types and branches with nothing forgotten, and its ties go by the type's code.
 - A tie between reminders goes to the one with more comebacks, and then by the type's code.

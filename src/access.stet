@@ -162,6 +162,11 @@ ReturnLines is tables.Shared { name = "return_line" }
 pub fn return_lines() -> sql.Rows<ReturnLines> { ReturnLines.rows().read_only() }
 pub fn Turn.return_lines(self) -> Writable<ReturnLines> { ReturnLines.rows() }
 
+pub type Exchanges {}
+Exchanges is tables.Shared { name = "exchange" }
+pub fn exchanges() -> sql.Rows<Exchanges> { Exchanges.rows().read_only() }
+pub fn Turn.exchanges(self) -> Writable<Exchanges> { Exchanges.rows() }
+
 pub type Jobs {}
 Jobs is tables.Shared { name = "job" }
 pub fn jobs() -> sql.Rows<Jobs> { Jobs.rows().read_only() }

@@ -167,5 +167,14 @@ pub Migrations is db.Schema {
       "index_misfits",
       "create index concurrently if not exists misfits on fitment (sku, vehicle) where not fits",
     ),
+    db.step(
+      "create_exchange",
+      """
+        create table exchange (
+          receipt_id text primary key references receipt,
+          replacement_id text not null references receipt);
+        create index exchanges_by_replacement on exchange (replacement_id)
+        """,
+    ),
   ]
 }

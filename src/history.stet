@@ -59,6 +59,10 @@ pub fn entries(edit tx: Tx, receipt_ids: [Text]) -> List<Entry> {
   rows.map(row => row.entry())
 }
 
+pub fn sales(edit tx: Tx, receipt_ids: [Text]) -> List<Sale> {
+  entries(edit tx, receipt_ids).map(entry => entry.sale)
+}
+
 // Rebuilds the jobs that began among one customer's `saved` entries, in the order that they
 // started. Entries whose jobs began earlier are left out.
 pub fn saved_jobs(saved: [Entry]) -> List<Job> {

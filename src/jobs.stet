@@ -156,7 +156,7 @@ spec fn is_placed_at(before: [Job], sale: Sale, after: [Job], home: Int) -> Bool
 }
 
 // Puts a customer's next sale in one of their jobs, or in a new one. A sale that was returned in
-// full is left out, so that it can't start a job or be a first trip.
+// full is left out, so that it can't start a job.
 pub fn place(edit jobs: List<Job>, sale: Sale) {
   claim if sale.lines.all(line => line.returned >= line.bought) {
     jobs == old jobs
@@ -202,52 +202,94 @@ pub fn place(edit jobs: List<Job>, sale: Sale) {
 
 pub fn Job.kept_types(self) -> Set<Text> { types_kept_from(@sales) }
 
-// One more than the number of gaps of over half an hour, up to the sale at `index`.
-spec fn Job.trip_of(self, index: Int) -> Int {
-  if not (0 < index < @sales.size) { return 1 }
-  was_away = @sales[index].sold_at - @sales[index - 1].sold_at > 30m
-  @trip_of(index - 1) + if was_away { 1 } else { 0 }
-}
-
 spec fn Sale.has_type(self, part_type: Text) -> Bool {
   any line in @lines { line.part_type == part_type }
 }
 
-spec fn Job.first_bought_at(self, index: Int, part_type: Text) -> Bool {
-  0 <= index < @sales.size
-    and @sales[index].has_type(part_type)
-    and every earlier in 0..index { not @sales[earlier].has_type(part_type) }
+spec fn Sale.could_replace(self, returned: Sale) -> Bool {
+  returned.lines.all(line => line.returned >= line.bought)
+    and @customer is not none
+    and (@customer, @vehicle) == (returned.customer, returned.vehicle)
+    and 0s <= @sold_at - returned.sold_at <= 72h
+    and any line in @lines {
+      line.returned < line.bought and returned.has_type(line.part_type)
+    }
+}
+
+// A sale that's returned in full was exchanged if this finds its replacement among `sales`, which
+// are in order of time and then of id for each customer.
+pub fn Sale.find_replacement(self, sales: [Sale]) -> Size? {
+  claim if result is some(index) { index < sales.size and sales[index].could_replace(self) }
+  claim every index in 0..(result else sales.size) { not sales[index].could_replace(self) }
+
+  if @customer is none or @lines.any(line => line.is_kept()) { return none }
+  types: Set<Text> = Set.of(@lines.map(line => line.part_type))
+  sales.find_where(later => {
+    0s <= later.sold_at - @sold_at <= window
+      and later.customer == @customer
+      and later.vehicle == @vehicle
+      and later.lines.any(line => line.is_kept() and types.has(line.part_type))
+  })
+}
+
+// One more than the number of gaps of over half an hour, up to the sale at `index`.
+spec fn trip_of(sales: [Sale], index: Int) -> Int {
+  if not (0 < index < sales.size) { return 1 }
+  was_away = sales[index].sold_at - sales[index - 1].sold_at > 30m
+  trip_of(sales, index - 1) + if was_away { 1 } else { 0 }
+}
+
+spec fn first_bought_at(sales: [Sale], index: Int, part_type: Text) -> Bool {
+  0 <= index < sales.size
+    and sales[index].has_type(part_type)
+    and every earlier in 0..index { not sales[earlier].has_type(part_type) }
+}
+
+// A job's sales and those that they replaced, in order of time.
+fn Job.visits(self, exchanged: [Sale]) -> List<Sale> {
+  claim is_permutation(result, @sales + exchanged)
+  claim every i in 0..result.size {
+    every j in 0..i { result[j].sold_at <= result[i].sold_at }
+  }
+
+  (@sales + exchanged).sorted_by(sale => sale.sold_at)
 }
 
 // Each part type that counts in this job, with the trip on which it was first bought, from 1. A
 // part that was exchanged for another of its type has the earlier trip, since nobody forgot it.
-pub fn Job.trips_by_type(self) -> Map<Text, Int> {
+// `exchanged` has the sales that were returned in full, and replaced by one of this job's.
+pub fn Job.trips_by_type(self, exchanged: [Sale]) -> Map<Text, Int> {
   claim every part_type: Text { result.has(part_type) == @kept_types().has(part_type) }
-  claim every part_type, trip in result {
-    any index in 0..@sales.size {
-      @first_bought_at(index, part_type) and trip == @trip_of(index)
+  claim if @visits(exchanged) returns visits {
+    every part_type, trip in result {
+      any index in 0..visits.size {
+        first_bought_at(visits, index, part_type) and trip == trip_of(visits, index)
+      }
     }
   }
 
   // Nothing on the first receipt is taken for forgotten, however often it's bought again.
-  claim every part_type, trip in result {
-    if @sales[0].has_type(part_type) { trip == 1 }
+  claim if @visits(exchanged) returns visits {
+    every part_type, trip in result {
+      if visits[0].has_type(part_type) { trip == 1 }
+    }
   }
 
+  sales = @visits(exchanged)
   var trips = Map<Text, Int>(), trip = 1
-  for index, sale in @sales {
-    invariant every earlier in @sales[..index] {
+  for index, sale in sales {
+    invariant every earlier in sales[..index] {
       every line in earlier.lines { trips.has(line.part_type) }
     }
 
-    invariant trip == @trip_of(index - 1)
+    invariant trip == trip_of(sales, index - 1)
     invariant every part_type, first_trip in trips {
-      any first in 0..@sales.size {
-        @first_bought_at(first, part_type) and first_trip == @trip_of(first)
+      any first in 0..sales.size {
+        first_bought_at(sales, first, part_type) and first_trip == trip_of(sales, first)
       }
     }
 
-    if index > 0 and sale.sold_at - @sales[index - 1].sold_at > same_trip { trip += 1 }
+    if index > 0 and sale.sold_at - sales[index - 1].sold_at > same_trip { trip += 1 }
     for line in sale.lines {
       if not trips.has(line.part_type) { trips[line.part_type] = trip }
     }

@@ -21,8 +21,11 @@ fn grouped(sales: [Sale]) -> Text {
 }
 
 // The first job's part types and their trips, as in "pump:1 gasket:2".
-fn trips(sales: [Sale]) -> Text {
-  jobs_of(sales)[0].trips_by_type().map((part_type, trip) => "{part_type}:{trip}").join(" ")
+fn trips(sales: [Sale], exchanged: [Sale] = []) -> Text {
+  jobs_of(sales)[0]
+    .trips_by_type(exchanged)
+    .map((part_type, trip) => "{part_type}:{trip}")
+    .join(" ")
 }
 
 test "a job lasts 72 hours from its first sale" {
@@ -67,6 +70,12 @@ test "returned parts don't count, and a sale returned in full isn't a trip" {
 
 test "an exchanged part wasn't forgotten" {
   expect trips([sale("a", 0s, "pump -gasket"), sale("b", 4h, "gasket")]) == "pump:1 gasket:1"
+}
+
+test "an exchanged sale can make a trip or join two, but adds no type" {
+  sales = [sale("b", 2h, "gasket"), sale("c", 3h, "pump")]
+  expect trips(sales, [sale("a", 0s, "-pump -hose")]) == "pump:1 gasket:2"
+  expect trips(sales, [sale("a", 150m, "-pump")]) == "gasket:1 pump:1"
 }
 
 type Hours = Int where 0 <= it <= 80

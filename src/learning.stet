@@ -3,6 +3,7 @@
 import sql { Row }
 import server/db { Tx }
 import ./access { Turn }
+import ./exchanges
 import ./history { Entry }
 import ./jobs { Job }
 import ./pairs
@@ -18,6 +19,7 @@ const max_read_ahead = 20_000
 // at a time, for as long as it makes a difference.
 pub fn relearn(turn: Turn, edit tx: Tx, receipt_ids: [Text]) {
   var changed = Set.of(receipt_ids), look_ahead = first_look_ahead
+  changed.add_all(exchanges.rematch(turn, edit tx, changed))
   while not changed.is_empty() {
     look_ahead = min(look_ahead, max_read_ahead.ceil_div(changed.size))
     changed = relearn_stretches(turn, edit tx, changed, look_ahead)
@@ -126,13 +128,17 @@ fn receipt_rows(job: Job) -> List<ReceiptRow> {
   job.sales.map(sale => ReceiptRow { job_id: job.id(), receipt_id: sale.id })
 }
 
-fn part_rows(job: Job) -> List<PartRow> {
-  job.trips_by_type().map((part_type, trip) => PartRow { job_id: job.id(), part_type, trip })
+fn part_rows(job: Job, replaced: Map<Text, List<jobs.Sale>>) -> List<PartRow> {
+  exchanged = job.sales.flat_map(sale => replaced.get(sale.id) else [])
+  job.trips_by_type(exchanged)
+    .map((part_type, trip) => PartRow { job_id: job.id(), part_type, trip })
 }
 
 fn save_jobs(turn: Turn, edit tx: Tx, fresh: [Job]) {
+  members = fresh.flat_map(receipt_rows)
+  replaced = exchanges.replaced_by(edit tx, members.map(row => row.receipt_id))
   _ = tx.insert_all(turn.jobs(), fresh.map(job_row))
-  _ = tx.insert_all(turn.job_receipts(), fresh.flat_map(receipt_rows))
-  _ = tx.insert_all(turn.job_parts(), fresh.flat_map(part_rows))
+  _ = tx.insert_all(turn.job_receipts(), members)
+  _ = tx.insert_all(turn.job_parts(), fresh.flat_map(job => part_rows(job, replaced)))
   pairs.add_jobs(turn, edit tx, fresh.map(job => copy job.id()))
 }

@@ -2,7 +2,8 @@
 // share the database. database.stet has the tables, and access.stet says who may do what.
 //
 // catalog.stet, receipts.stet and returns.stet load the store's data. In the same transaction,
-// learning.stet regroups the sales by the rules in jobs.stet, and pairs.stet updates the counts.
+// exchanges.stet finds replacements and learning.stet regroups the sales, both by the rules in
+// jobs.stet, and pairs.stet updates the counts.
 // reminders.stet picks from those by the rules in ranking.stet, and reports.stet reads the jobs.
 // recount.stet checks the counts in the background.
 

@@ -479,7 +479,7 @@ test "the server agrees with the model" {
 // replacement is often returned too, loses its type, or gives way to one that's loaded later.
 test "after each change to a history that's full of exchanges, the trips are the model's" {
   set_time_limit(5m)
-  (step, steps) = each((36h, 8), (24h, 20), (15m, 12))
+  (step, steps) = each((36h, 8), (24h, 20), (15m, 50))
   var rng = random.new(steps)
   shop.with_catalog(() => {
     var store = new_store()
