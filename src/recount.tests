@@ -60,3 +60,18 @@ test "the server recounts when it starts, and again each day" {
     expect since.was_logged("WRONG") and since.was_logged("pairs: 1")
   })
 }
+
+test "a recount that's cut short by SIGTERM logs nothing, and is done at the next start" {
+  with_jobs(() => {
+    scenarios.wait(23h)
+    scenarios.set_peer("sql", :stall)
+    since = scenarios.checkpoint()
+    scenarios.wait(1h + 1s)
+    scenarios.send_sigterm()
+    expect since.log_lines().filter(line => line.contains("recount:")) == []
+
+    scenarios.set_peer("sql", :ok)
+    scenarios.start([])
+    expect scenarios.becomes_true(1m, () => since.was_logged("recount: the saved counts are right"))
+  })
+}
