@@ -61,17 +61,52 @@ test "the server recounts when it starts, and again each day" {
   })
 }
 
+// Lets the next daily recount begin on a database that answers in this way.
+fn begin_recount(database: scenarios.PeerResponse) -> scenarios.Checkpoint {
+  scenarios.wait(23h)
+  scenarios.set_peer("sql", database)
+  since = scenarios.checkpoint()
+  scenarios.wait(1h + 1s)
+  since
+}
+
+fn recount_lines(since: scenarios.Checkpoint) -> List<Text> {
+  since.log_lines().filter(line => line.contains("recount:"))
+}
+
 test "a recount that's cut short by SIGTERM logs nothing, and is done at the next start" {
   with_jobs(() => {
-    scenarios.wait(23h)
-    scenarios.set_peer("sql", :stall)
-    since = scenarios.checkpoint()
-    scenarios.wait(1h + 1s)
+    since = begin_recount(:stall)
     scenarios.send_sigterm()
-    expect since.log_lines().filter(line => line.contains("recount:")) == []
+    expect recount_lines(since) == []
 
     scenarios.set_peer("sql", :ok)
     scenarios.start([])
     expect scenarios.becomes_true(1m, () => since.was_logged("recount: the saved counts are right"))
+  })
+}
+
+test "a stop logs nothing about the recount, however far that has got" {
+  replies = each(0..=20)
+  with_jobs(() => {
+    begun = begin_recount(:slow(2s))
+    scenarios.wait(2s * replies)
+    if replies == 20 {
+      expect recount_lines(begun) == ["recount: the saved counts are right"]
+    }
+
+    stopping = scenarios.checkpoint()
+    scenarios.send_sigterm()
+    expect recount_lines(stopping) == []
+    scenarios.set_peer("sql", :ok)
+  })
+}
+
+test "a recount that the database fails says so" {
+  failure: scenarios.PeerResponse = each(:down, :drop, :stall)
+  with_jobs(() => {
+    since = begin_recount(failure)
+    expect scenarios.becomes_true(1h, () => since.was_logged("recount: couldn't finish"))
+    scenarios.set_peer("sql", :ok)
   })
 }
