@@ -14,7 +14,11 @@ pub data Mismatches { returned: Int = 0, job_parts: Int = 0, pairs: Int = 0, tot
 // Recounts at startup, and then once a day.
 pub fn run_daily() {
   while not tasks.is_canceled() {
-    log(find_mismatches()) catch e { Log.line("recount: couldn't finish: {e}") }
+    log(find_mismatches()) catch e {
+      // An orderly stop cancels this task, and isn't worth an alert.
+      if not tasks.is_canceled() { Log.line("recount: couldn't finish: {e}") }
+    }
+
     _ = Timer.sleep(24h)
   }
 }
