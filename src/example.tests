@@ -123,3 +123,14 @@ test "a returned receipt of another type, or for another vehicle, isn't a trip" 
     expect job_of("b") == "b gasket:1 pump:1"
   })
 }
+
+// The f150's receipts end a stretch, when the only altered job that's still open is a new one.
+test "a job that a late receipt sets going takes in receipts beyond the first stretch" {
+  pumps = [40, 100, 160].map(hour => sale("p{hour}", 1h * hour, "P1"))
+  wipers = List.filled_by(20, i => sale("w{i}", 120h + 1h * i, "W1", "f150"))
+  with_example(() => {
+    load("receipts", pumps + wipers)
+    load("receipts", [sale("p0", 0s, "P1")])
+    expect job_of("p0") == "p0 p40 pump:1" and job_of("p160") == "p100 p160 pump:1"
+  })
+}
