@@ -636,3 +636,37 @@ test "changes anywhere in two garages' long histories give the model's jobs" {
     compare_jobs(store)
   })
 }
+
+// A busy hour ends a stretch of regrouping. With few other receipts, it's often just one old job or
+// one new one that's open by then, and has to be followed further.
+test "changes before a busy hour in quiet histories give the model's jobs" {
+  set_time_limit(5m)
+  var rng = random.new(each(1, 2))
+  shop.with_catalog(() => {
+    var store = new_store()
+    for customer in 0..40 {
+      for i in 0..5 {
+        store.receipts.push(
+          shop.receipt("p{customer}-{i}", "c{customer}", 20h * (1 + rng.below(9)), "pump-1")
+        )
+      }
+
+      busy = 90h + 20h * rng.below(4)
+      for i in 0..20 {
+        sale = shop.receipt("w{customer}-{i}", "c{customer}", busy + 3m * i, "wiper-2")
+        store.receipts.push(Receipt { ..sale, vehicle: "f150" })
+      }
+    }
+
+    load("receipts", store.receipts)
+    late =
+      List.filled_by(40, customer => shop.receipt("late{customer}", "c{customer}", 0s, "belt-1"))
+    store.receipts.extend(late)
+    load("receipts", late)
+    compare_trips(store)
+
+    store.returns = late.map(sale => shop.give_back(sale.id, sale.id, "belt-1"))
+    load("returns", store.returns)
+    compare_trips(store)
+  })
+}
