@@ -8,6 +8,7 @@ limits src/main.stet
   // One file says which rows a statement can reach. Plain SQL can reach any (stet doc POSTGRES).
   only src/access may use server/tables
   nobody may use db.unchecked
+  only src/upgrade may use src/access.in_startup_turn
 
   // The jobs and their counts have to change together, so each has one writer.
   only src/exchanges may use src/access.Turn.exchanges

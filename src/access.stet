@@ -95,6 +95,11 @@ pub Loader is verbs.Caller<Bearer> {
 // then on can change before it commits.
 pub check Turn {}
 
+fn wait_for_turn(edit tx: Tx) -> Turn {
+  _ = row.required(tx.one<Int>("select id from {LoadLock.rows()} for update"))
+  Turn {}
+}
+
 // Loads queue here before they take a connection. If they all waited at the database's lock, they
 // could use up the pool, and hold up every reminder until a long load was over.
 pub locked port LoadQueue = semaphore.Semaphore
@@ -105,12 +110,20 @@ pub fn Loader.in_turn<R>(
   load: pure fn(Turn, edit Tx) -> R fails error.Error allowing marks.InTx,
 ) -> R {
   semaphore.with_permit(LoadQueue, () => db.transaction(tx => {
-    _ = row.required(tx.one<Int>("select id from {LoadLock.rows()} for update"))
+    turn = wait_for_turn(edit tx)
     require_current_token(edit tx, @by)
-    load(Turn {}, edit tx)
+    load(turn, edit tx)
   })) catch tasks.CancelReason(_) {
     fail error.unavailable("other loads took too long")
   }
+}
+
+// The same for the server's own work, before it has any callers.
+pub fn in_startup_turn(work: pure fn(Turn, edit Tx) fails error.Error allowing marks.InTx) {
+  db.transaction(tx => {
+    turn = wait_for_turn(edit tx)
+    work(turn, edit tx)
+  })
 }
 
 // ## Tables
@@ -161,6 +174,11 @@ pub type ReturnLines {}
 ReturnLines is tables.Shared { name = "return_line" }
 pub fn return_lines() -> sql.Rows<ReturnLines> { ReturnLines.rows().read_only() }
 pub fn Turn.return_lines(self) -> Writable<ReturnLines> { ReturnLines.rows() }
+
+pub type OutdatedReceipts {}
+OutdatedReceipts is tables.Shared { name = "outdated_receipt" }
+pub fn outdated_receipts() -> sql.Rows<OutdatedReceipts> { OutdatedReceipts.rows().read_only() }
+pub fn Turn.outdated_receipts(self) -> Writable<OutdatedReceipts> { OutdatedReceipts.rows() }
 
 pub type Exchanges {}
 Exchanges is tables.Shared { name = "exchange" }

@@ -176,5 +176,19 @@ pub Migrations is db.Schema {
         create index exchanges_by_replacement on exchange (replacement_id)
         """,
     ),
+
+    // Lists the receipts that may be exchanges or stock orders, for upgrade.stet. An older build
+    // would go on saving their jobs by its own rules.
+    db.step(
+      "create_outdated_receipt",
+      """
+        create table outdated_receipt (id text primary key, place bigint not null unique);
+        insert into outdated_receipt
+        select id, row_number() over (order by customer, sold_at) from receipt
+        where customer is not null and id in (
+          select receipt_id from receipt_line group by receipt_id
+          having count(*) filter (where returned < quantity) not between 1 and 50)
+        """,
+    ).block_rollback(),
   ]
 }

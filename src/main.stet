@@ -5,7 +5,8 @@
 // exchanges.stet finds replacements and learning.stet regroups the sales, both by the rules in
 // jobs.stet, and pairs.stet updates the counts.
 // reminders.stet picks from those by the rules in ranking.stet, and reports.stet reads the jobs.
-// recount.stet checks the counts in the background.
+// recount.stet checks the counts in the background, and upgrade.stet relearns old history at
+// startup.
 
 import cores
 import keys
@@ -24,6 +25,7 @@ import ./recount
 import ./reminders
 import ./reports
 import ./returns
+import ./upgrade
 
 // A load also reads the receipts around each one that it changes, so it may need much more memory
 // than its body suggests. Only one runs at a time.
@@ -62,6 +64,7 @@ pub fn main() {
   // conflicting and running again.
   var opened = db.open_from_settings(db.all_read_committed())
   opened.migrate<database.Migrations>()
+  with Db = opened { upgrade.relearn_outdated() }
 
   // Up to four cores serve requests. They share what's created above, and the database's
   // connections. Each has its own copy of anything that's created inside this call
