@@ -191,12 +191,14 @@ fn ruled_out(vehicle: Text?) -> sql.Rows<access.Fitments> {
 
 // With no vehicle, only universal parts can be known to fit.
 fn parts_that_fit(vehicle: Text?) -> sql.Rows<Part> {
+  // Each part looks up its own misfits. Given `not exists`, a database that has no statistics on
+  // them yet reads them all for each part.
   """
     select found.*,
       array(select vehicle from {access.fitments()} where sku = found.sku and not fits) as misfits
     from (
       select part.*, null as listed_for from {access.parts()}
-      where is_universal and not exists (select from {ruled_out(vehicle)} where sku = part.sku)
+      where is_universal and (select min(vehicle) from {ruled_out(vehicle)} where sku = part.sku) is null
       union all
       select part.*, vehicle from {access.parts()} join {access.fitments()} using (sku)
       where vehicle = {vehicle} and fits and not is_universal
