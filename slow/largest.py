@@ -45,8 +45,33 @@ def busy_account():
         load("receipts", sales)
     with timed("returning their first"):
         load("returns", [{"id": "g0", "receipt": "g0", "lines": sales[0]["lines"]}])
+    with timed("returning 1,000 from all over their history"):
+        load("returns", [{"id": each["id"], "receipt": each["id"], "lines": each["lines"]} for each in sales[1::100]])
     with timed("retyping ten parts, which are on 14,000 of their receipts"):
         load("parts", [{"sku": sku, "part_type": "towel", "name": "moved"} for sku in skus[190:200]])
+
+
+def busy_day():
+    """The returned half shares no type with the rest, so each is compared with all of those."""
+    sales = [receipt(f"d{n}", n / 10, skus[n % 2 : 20 : 2], customer="fleet") for n in range(6000)]
+    with timed("6,000 receipts of one customer on one day"):
+        load("receipts", sales)
+    with timed("returning half of those"):
+        load("returns", [{"id": each["id"], "receipt": each["id"], "lines": each["lines"]} for each in sales[::2]])
+    with timed("one receipt that replaces them all"):
+        load("receipts", [receipt("swap", 1000, skus[:1], customer="fleet")])
+    assert all(part["trip"] == 1 for part in shop.call("/job?receipt=swap")["parts"])
+
+
+def many_misfits():
+    parts = [{"sku": f"any{n}", "part_type": "seal2", "name": "x", "is_universal": True} for n in range(1000)]
+    load("parts", parts)
+    misfits = [{"sku": part["sku"], "vehicle": f"v{v}", "fits": False} for part in parts for v in range(20, 42)]
+    with timed("1 MiB of vehicles that universal parts don't fit"):
+        load("fitments", misfits, len(misfits))
+    with timed("100 reminders that rule them all out"):
+        for query in [{"vehicle": "v20"}, {}] * 50:
+            assert shop.suggested(["main2.0"], **query) == []
 
 
 def widest_requests():
@@ -77,5 +102,7 @@ with shop.server():
     ordinary_history()
     widest_requests()
     busy_account()
+    busy_day()
+    many_misfits()
     with timed("recounting all of that"):
         shop.check_counts()
