@@ -200,7 +200,15 @@ pub fn place(edit jobs: List<Job>, sale: Sale) {
   }
 }
 
-pub fn Job.kept_types(self) -> Set<Text> { types_kept_from(@sales) }
+pub fn Job.kept_types(self) -> Set<Text> {
+  claim every part_type: Text {
+    result.has(part_type) == any sale in @sales {
+      any line in sale.lines { line.part_type == part_type and line.bought > line.returned }
+    }
+  }
+
+  types_kept_from(@sales)
+}
 
 spec fn Sale.has_type(self, part_type: Text) -> Bool {
   any line in @lines { line.part_type == part_type }
