@@ -1,7 +1,9 @@
 # Notes
 
 ## Open questions
-None.
+- Does an exchanged part count as "bought earlier, and kept" (rule 10)? Someone buys a pump, comes back for
+  a gasket, and then swaps the pump. Trips haven't changed, so the rule is read as being about types: a pump
+  was bought first and a pump was kept, and the gasket is still reported as forgotten.
 
 ## Rules that must always hold
 1. I'm never told to offer a part that doesn't fit the customer's vehicle, or that I last said doesn't.
@@ -14,10 +16,15 @@ None.
 7. A job never mixes receipts that name two customers or two vehicles.
 8. A stock order never joins a repair or splits one.
 9. The same receipts and returns give the same jobs and trips, in whatever order they're loaded.
+10. Nothing is reported as forgotten unless something bought earlier for that repair, and kept, calls for it.
+    One type calls for another if that one is linked to it, and the pair isn't muted.
+11. A part's `after` counts add up to its `forgotten`.
+12. Muting loses nothing: once it's lifted, every answer is as if it had never been set.
+13. I'm never told to offer a part because of a pair that's muted.
 
 ## Other rules
-- Anything bought for the same vehicle within a repair's 72 hours is part of it, so wipers bought the
-  day after a pump count as forgotten.
+- Anything bought for the same vehicle within a repair's 72 hours is part of it. So wipers bought the
+  day after a pump count in `came_back`, though they're only reported as forgotten if the pump calls for them.
 - A job with more than 50 part types isn't a repair. It can be looked up, but isn't learned from,
   reported, or taken as already bought for a reminder. One that passes 50 over several receipts stays open.
 - A return or a part's new type can change whether a receipt is a stock order, and its jobs follow.
@@ -47,4 +54,7 @@ None.
   up to 200 characters, a receipt or a basket up to 1,000 lines, and a line up to a million units.
   A basket also has to fit in 32 KB of headers, or gets 414.
 - Loads take turns, and one may take ten minutes including its wait. Reminders and reports don't wait for them.
+- A batch of mutes takes its turn among the loads, and has their limits of size and time.
+- Setting and lifting one mute in the same batch gets 400, and lifting a mute of an unknown type gets 422.
+  A `part_type` of null is the same as none, so it mutes everything.
 - A write whose token is replaced while it waits gets 401. One that has already begun is finished.
