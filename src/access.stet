@@ -65,8 +65,8 @@ fn require_role(caller: SignedIn<Bearer>, role: Role) {
   if caller.role != Int(role) and caller.role != Int(Role.admin) { fail error.forbidden() }
 }
 
-// Someone who may see jobs and reports.
-pub check Manager {}
+// Someone who may see jobs and reports, and mute pairs of part types.
+pub check Manager { by: SignedIn<Bearer> }
 
 pub Manager is verbs.Caller<Bearer> {
   checks = ["manager"]
@@ -74,7 +74,7 @@ pub Manager is verbs.Caller<Bearer> {
 
   fn admit(take by: SignedIn<Bearer>, _given: (), edit _tx: verbs.NoDatabase) -> Manager {
     require_role(by, :manager)
-    Manager {}
+    Manager { by }
   }
 }
 
@@ -109,10 +109,25 @@ pub fn Loader.in_turn<R>(
   self,
   load: pure fn(Turn, edit Tx) -> R fails error.Error allowing marks.InTx,
 ) -> R {
+  in_callers_turn(@by, load)
+}
+
+// A manager's change takes its turn as a load does, but can only write the mutes.
+pub fn Manager.change_mutes<R: Owned>(
+  self,
+  change: pure fn(Writable<Mutes>, edit Tx) -> R fails error.Error allowing marks.InTx,
+) -> R {
+  in_callers_turn(@by, (_, tx) => change(Mutes.rows(), edit tx))
+}
+
+fn in_callers_turn<R>(
+  caller: SignedIn<Bearer>,
+  work: pure fn(Turn, edit Tx) -> R fails error.Error allowing marks.InTx,
+) -> R {
   semaphore.with_permit(LoadQueue, () => db.transaction(tx => {
     turn = wait_for_turn(edit tx)
-    require_current_token(edit tx, @by)
-    load(turn, edit tx)
+    require_current_token(edit tx, caller)
+    work(turn, edit tx)
   })) catch tasks.CancelReason(_) {
     fail error.unavailable("other loads took too long")
   }
@@ -209,3 +224,7 @@ pub type JobTotal {}
 JobTotal is tables.Shared { name = "job_total" }
 pub fn job_total() -> sql.Rows<JobTotal> { JobTotal.rows().read_only() }
 pub fn Turn.job_total(self) -> Writable<JobTotal> { JobTotal.rows() }
+
+pub type Mutes {}
+Mutes is tables.Shared { name = "mute" }
+pub fn mutes() -> sql.Rows<Mutes> { Mutes.rows().read_only() }

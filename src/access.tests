@@ -20,6 +20,7 @@ fn set_up_branch(name: Str) -> Customer {
 
   load("receipts", sales)
   load("returns", [give_back(name, "{name}-pump0", "hose-1")])
+  load("mutes", [shop.mute("hose", "gasket")])
   expect counter.get("/reminders?vehicle=civic&sku=pump-1").status() == 200
   expect manager.get("/job?receipt={name}-pump0").status() == 200
 
@@ -30,10 +31,10 @@ fn set_up_branch(name: Str) -> Customer {
     refused: [
       (scenarios.anonymous(), "/* except /healthz"),
       (counter, "/* except /healthz /reminders"),
-      (manager, "/* except /healthz /reminders /job /forgotten"),
+      (manager, "/* except /healthz /reminders /job /forgotten /mutes"),
       (loader, "/* except /healthz /reminders /part-types /parts /fitments /receipts /returns"),
       (counter, "POST PUT PATCH DELETE /*"),
-      (manager, "POST PUT PATCH DELETE /*"),
+      (manager, "POST PUT PATCH DELETE /* except /mutes"),
       (loader, "GET /* except /healthz /reminders"),
     ],
   }

@@ -190,5 +190,16 @@ pub Migrations is db.Schema {
           having count(*) filter (where returned < quantity) not between 1 and 50)
         """,
     ).block_rollback(),
+
+    // A type's pair with itself mutes everything because of that type.
+    db.step(
+      "create_mute",
+      """
+        create table mute (
+          trigger text not null references part_type,
+          companion text not null references part_type,
+          primary key (trigger, companion))
+        """,
+    ),
   ]
 }

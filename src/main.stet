@@ -4,8 +4,9 @@
 // catalog.stet, receipts.stet and returns.stet load the store's data. In the same transaction,
 // exchanges.stet finds replacements and learning.stet regroups the sales, both by the rules in
 // jobs.stet, and pairs.stet updates the counts. reminders.stet picks from those by the rules in
-// ranking.stet, and reports.stet reads the jobs. recount.stet checks the counts in the background,
-// and upgrade.stet relearns an earlier release's history at startup.
+// ranking.stet, and reports.stet reads the jobs. mutes.stet saves the pairs that managers mute.
+// recount.stet checks the counts in the background, and upgrade.stet relearns an earlier release's
+// history at startup.
 
 import cores
 import keys
@@ -19,6 +20,7 @@ import ./access { Role }
 import ./accounts
 import ./catalog
 import ./database
+import ./mutes
 import ./receipts
 import ./recount
 import ./reminders
@@ -38,6 +40,7 @@ fn add_routes(edit router: http.Router<access.Bearer>) {
     catalog.add_routes(edit loads)
     receipts.add_routes(edit loads)
     returns.add_routes(edit loads)
+    mutes.add_routes(edit loads)
   })
 
   router.background(recount.run_daily)

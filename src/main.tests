@@ -41,6 +41,7 @@ const writes: List<(Text, Text)> = [
   ("/fitments", `{"fitments":[]}`),
   ("/receipts", `{"receipts":[]}`),
   ("/returns", `{"returns":[]}`),
+  ("/mutes", `{"mutes":[]}`),
   ("/accounts", `{"name":"me","role":"admin"}`),
   ("/accounts/2/token", `{}`),
 ]

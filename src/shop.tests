@@ -137,6 +137,18 @@ pub fn give_back(id: Str, receipt_id: Str, skus: Str) -> Return {
   Return { id, receipt: receipt_id, lines: lines(skus) }
 }
 
+// ## Mutes
+
+pub data Mute is Json { because_of: Text, part_type: Text?, muted: Bool }
+
+pub fn mute(because_of: Str, part_type: Text? = none) -> Mute {
+  Mute { because_of, part_type, muted: true }
+}
+
+pub fn lift(because_of: Str, part_type: Text? = none) -> Mute {
+  Mute { because_of, part_type, muted: false }
+}
+
 // ## Answers
 
 // The path of each item of a list in a reply.
