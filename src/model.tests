@@ -20,6 +20,7 @@ data Store {
   fits: Map<(Text, Text), Bool> = Map(),  // The last word on a SKU and a vehicle.
   receipts: List<Receipt> = [],
   returns: List<Return> = [],
+  mutes: List<shop.Mute> = [],  // All that were sent, in order.
 }
 
 fn Store.units(self, lines: [shop.Line], part_type: Str) -> Int {
@@ -149,15 +150,31 @@ fn stands_out(jobs: [Map<Text, Int>], one: Str, other: Str) -> Bool {
     and jobs.size * (a * d - b * c).pow(2) >= 16 * (a + b) * (c + d) * (a + c) * (b + d)
 }
 
-// Zero unless the two types are linked.
-fn score(jobs: [Map<Text, Int>], one: Str, other: Str) -> Int {
-  (a, b, _, _) = cells(jobs, one, other)
+fn is_linked(jobs: [Map<Text, Int>], one: Str, other: Str) -> Bool {
   larger = jobs.filter(job => job.size > 1)
-  (_, only_one, only_other, _) = cells(larger, one, other)
-  is_linked = a >= 5
+  (a, only_one, only_other, _) = cells(larger, one, other)
+  a >= 5
     and stands_out(jobs, one, other)
     and (stands_out(larger, one, other) or (only_other == 0 and a > only_one))
-  if is_linked { 1000 * (a + 2 * shared(jobs, one, other).1) / (a + b) } else { 0 }
+}
+
+fn Store.is_in_force(self, because_of: Str, part_type: Text?) -> Bool {
+  last = @mutes.last_where(each => each.because_of == because_of and each.part_type == part_type)
+  last?.muted else false
+}
+
+fn Store.calls_for(self, jobs: [Map<Text, Int>], one: Str, other: Str) -> Bool {
+  is_linked(jobs, one, other) and not @is_in_force(one, other) and not @is_in_force(one, none)
+}
+
+// Zero unless the first type calls for the second.
+fn Store.score(self, jobs: [Map<Text, Int>], one: Str, other: Str) -> Int {
+  (a, b, _, _) = cells(jobs, one, other)
+  if @calls_for(jobs, one, other) {
+    1000 * (a + 2 * shared(jobs, one, other).1) / (a + b)
+  } else {
+    0
+  }
 }
 
 data Offer is Json { sku: Text }
@@ -191,11 +208,11 @@ fn Store.reminders(self, jobs: [Map<Text, Int>], sale: Receipt) -> List<Reminder
   basket = @basket(sale)
   var scored = List<(Int, Reminder)>()
   for other in types.filter(each => not basket.has(each)) {
-    one = basket.sorted_by(each => (-score(jobs, each, other), -shared(jobs, each, other).1))[0]
+    one = basket.sorted_by(each => (-@score(jobs, each, other), -shared(jobs, each, other).1))[0]
     reminder = Reminder {
       part_type: other,
       because_of: one,
-      score: score(jobs, one, other),
+      score: @score(jobs, one, other),
       parts: @offers(other, sale.vehicle),
     }
 
@@ -338,6 +355,14 @@ fn Store.put_fitment(edit self, fitment: shop.Fitment) {
   @fits[(fitment.sku, fitment.vehicle)] = fitment.fits
 }
 
+// Sets or lifts a mute because of a type. It's often one that was sent before.
+fn change_mute(edit rng: Rng, edit store: Store, because_of: Str) {
+  other = random_type(edit rng)
+  part_type: Text? = if other == because_of { none } else { other }
+  store.mutes.push(shop.Mute { because_of, part_type, muted: rng.below(2) == 0 })
+  load("mutes", store.mutes.last_items(1))
+}
+
 // Part 3 of each type sells rarely, so that it can change type without blurring the kits.
 fn new_store() -> Store {
   var store = Store {}
@@ -454,6 +479,14 @@ fn compare_reports(store: Store) {
     Question { branch: "south", from, to: from, limit: 2 },
   ] {
     expect given_report(asked) == report(jobs, asked)
+  }
+}
+
+fn compare_muted_answers(store: Store) {
+  jobs = store.jobs()
+  for skus in ["pump-1", "gasket-1", "pump-1 gasket-1", "hose-1", "pump-1 hose-1"] {
+    sale = sale_now(skus, "civic")
+    expect given_reminders(sale) == store.reminders(jobs, sale)
   }
 }
 
@@ -577,6 +610,28 @@ test "after each change to what fits, the reminders are the model's" {
         expect given_reminders(sale) == store.reminders(jobs, sale)
       }
     }
+  })
+}
+
+test "after each change to the mutes the answers are the model's, and lifting them leaves no trace" {
+  set_time_limit(5m)
+  var rng = random.new(each(1, 2))
+  shop.with_catalog(() => {
+    var store = new_store()
+    for _ in 0..25 {
+      for because_of in ["pump", "gasket"] { change_mute(edit rng, edit store, because_of) }
+      load_more(edit rng, edit store)
+      change_catalog(edit rng, edit store)
+      compare_muted_answers(store)
+    }
+
+    expect store.mutes.any(each => each.muted and each.part_type is none)
+    load("mutes", Set.of(store.mutes.map(each => shop.Mute { ..each, muted: false })).keys())
+    store.mutes.clear()
+    compare_muted_answers(store)
+    compare_counts(store)
+    compare_jobs(store)
+    expect given_reminders(sale_now("pump-1", "civic")).size == 3
   })
 }
 

@@ -45,7 +45,11 @@ pub fn candidates(edit tx: Tx, triggers: [Text]) -> List<Candidate> {
   tx.all<Candidate>("""
     select shared.trigger, shared.companion, shared.jobs as together, shared.came_back,
       one.jobs as trigger_jobs, other.jobs as companion_jobs, job_total.jobs as all_jobs,
-      one.alone as trigger_alone, other.alone as companion_alone, job_total.alone as all_alone
+      one.alone as trigger_alone, other.alone as companion_alone, job_total.alone as all_alone,
+      exists (
+        select from {access.mutes()}
+        where mute.trigger = shared.trigger and mute.companion in (shared.companion, shared.trigger)
+      ) as is_muted
     from {access.pairs()} one
     join {access.pairs()} shared on shared.trigger = one.trigger
     join {access.pairs()} other

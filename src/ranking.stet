@@ -188,12 +188,20 @@ pub proof fn comebacks_raise_the_score(usual: Evidence, forgotten: Evidence) {
   claim if usual.trigger_jobs <= 1000 { usual.score() < forgotten.score() }
 }
 
-pub data Candidate is Row { trigger: Text, companion: Text, evidence: Evidence }
+pub data Candidate is Row { trigger: Text, companion: Text, evidence: Evidence, is_muted: Bool }
+
+// Whether the trigger calls for the companion. The score has no say in that.
+pub fn Candidate.is_called_for(self) -> Bool {
+  claim result == (@evidence.is_linked() and not @is_muted)
+
+  not @is_muted and @evidence.is_beyond_chance()
+}
 
 spec fn Candidate.qualifies(self, basket: Set<Text>, fitting: Set<Text>) -> Bool {
   fitting.has(@companion)
     and not basket.has(@companion)
     and @evidence.is_linked()
+    and not @is_muted
     and @evidence.score() >= 100
 }
 
@@ -202,7 +210,7 @@ fn Candidate.is_eligible(self, basket: Set<Text>, fitting: Set<Text>) -> Bool {
 
   fitting.has(@companion)
     and not basket.has(@companion)
-    and @evidence.is_beyond_chance()
+    and @is_called_for()
     and @evidence.score() >= min_score
 }
 
@@ -223,7 +231,7 @@ pub fn choose(candidates: [Candidate], basket: Set<Text>, fitting: Set<Text>) ->
   }
 
   claim every chosen in result {
-    candidates.has(chosen) and chosen.evidence.is_beyond_chance()
+    candidates.has(chosen) and chosen.evidence.is_beyond_chance() and not chosen.is_muted
   }
 
   claim every chosen in result { chosen.evidence.score() >= 100 }
@@ -277,8 +285,9 @@ spec fn is_never_passed_over(candidate: Candidate, picked: [Candidate]) -> Bool 
   }
 }
 
-// Of two linked types that sell equally often with the basket's, the one with more comebacks has
-// the earlier place. That's so however many jobs there are, even if their scores round to the same.
+// Of two types that the basket's calls for, and sells with equally often, the one with more
+// comebacks has the earlier place. That's so however many jobs there are, even if their scores
+// round to the same.
 pub proof fn comebacks_rank_first(
   candidates: [Candidate],
   basket: Set<Text>,
@@ -286,7 +295,7 @@ pub proof fn comebacks_rank_first(
   usual: Candidate,
   forgotten: Candidate,
 ) {
-  require candidates.has(forgotten), forgotten.evidence.is_linked()
+  require candidates.has(forgotten), forgotten.evidence.is_linked(), not forgotten.is_muted
   require fitting.has(forgotten.companion), not basket.has(forgotten.companion)
   require forgotten.evidence.trigger_jobs == usual.evidence.trigger_jobs
   require forgotten.evidence.together == usual.evidence.together

@@ -18,7 +18,7 @@ fn with_pump(
     companion_alone: 0,
   }
 
-  Candidate { trigger: "pump", companion, evidence }
+  Candidate { trigger: "pump", companion, evidence, is_muted: false }
 }
 
 fn chosen(candidates: [Candidate], basket: [Text] = [], unfit: Str = "") -> Text {
@@ -57,8 +57,8 @@ test "a single comeback wins, even where it's too few to show in the score" {
   forgotten = Evidence { ..usual, came_back: 1 }
   expect usual.score() == forgotten.score()
   expect chosen([
-    Candidate { trigger: "pump", companion: "belt", evidence: usual },
-    Candidate { trigger: "pump", companion: "gasket", evidence: forgotten },
+    Candidate { trigger: "pump", companion: "belt", evidence: usual, is_muted: false },
+    Candidate { trigger: "pump", companion: "gasket", evidence: forgotten, is_muted: false },
   ]) == "gasket belt"
 }
 

@@ -1,6 +1,6 @@
 import keys
 import server/scenarios
-import ./shop { admin, give_back, load, receipt, refusal, suggested }
+import ./shop { admin, give_back, lift, load, mute, receipt, refusal, suggested }
 
 with scenarios
 with Keys, keys.KeyChecks = shop.test_keys()
@@ -89,6 +89,34 @@ test "what a customer has already bought for this job counts as in the basket" {
     expect suggested("vehicle=f150&sku=gasket-2&customer=ann") == "coolant-2 pump-2"
     scenarios.wait(61m)
     expect suggested("vehicle=civic&sku=gasket-1&customer=ann") == "coolant-1 pump-1"
+  })
+}
+
+test "a muted pair gives no reminder when its first type is in the open repair" {
+  with_history(() => {
+    load("receipts", [
+      shop.Receipt { ..receipt("a", "ann", 0s, "pump-1"), sold_at: Clock.now() - 1h },
+    ])
+    load("mutes", [mute("pump", "gasket")])
+    expect suggested("vehicle=civic&sku=towel-1&customer=ann") == "coolant-1"
+
+    // A pump that calls for nothing has still been bought.
+    load("mutes", [mute("pump")])
+    expect suggested("vehicle=civic&sku=towel-1&customer=ann") == ""
+    expect suggested("vehicle=civic&sku=gasket-1&customer=ann") == "coolant-1"
+  })
+}
+
+test "a mute of everything covers types that are loaded later, and has no exceptions" {
+  with_history(() => {
+    load("mutes", [mute("belt")])
+    sku = shop.load_other_types(1)
+    load("fitments", [shop.Fitment { sku, vehicle: "civic" }])
+    load("receipts", List.filled_by(5, i => receipt("b{i}", "b{i}", 9h, "belt-1 {sku}")))
+    load("mutes", [lift("belt", sku)])
+    expect suggested("vehicle=civic&sku=belt-1") == ""
+    load("mutes", [lift("belt")])
+    expect suggested("vehicle=civic&sku=belt-1") == sku
   })
 }
 

@@ -1,0 +1,86 @@
+// The owner's cases for muting and the report, which each start from one store of three branches.
+import keys
+import server/scenarios
+import ./shop { Receipt, admin, lift, load, mute }
+
+with scenarios
+with Keys, keys.KeyChecks = shop.test_keys()
+
+// The jobs such as n1 to n4, each with a receipt at 09:00, and any other six hours later.
+fn jobs(branch: Str, from: Int, to: Int, first: Str, later: Str = "") -> List<Receipt> {
+  var sales = List<Receipt>()
+  start = if branch == "south" { 105h } else { 81h }
+  for number in from..=to {
+    id = "{branch.first_bytes(1)}{number}"
+    sales.push(shop.receipt(id, id, start, first))
+    if not later.is_empty() {
+      sales.push(shop.receipt("{id}-later", id, start + 6h, later))
+    }
+  }
+
+  sales.map(sale => Receipt { ..sale, branch, vehicle: none })
+}
+
+fn load_all_but_east() {
+  parts = [("P", "pump"), ("G", "gasket"), ("C", "coolant"), ("W", "wiper"), ("T", "towel")]
+  load("part_types", parts.map(((_, code)) => shop.PartType { code, name: code.upper_ascii() }))
+  load("parts", parts.map(((sku, part_type)) => shop.Part { sku, part_type, is_universal: true }))
+  load(
+    "receipts",
+    jobs("north", 1, 4, "P C", "G")
+      + jobs("north", 5, 6, "P", "G T")
+      + jobs("north", 7, 8, "P G", "C")
+      + jobs("north", 9, 9, "C", "P G")
+      + jobs("south", 1, 1, "P", "G")
+      + jobs("south", 2, 7, "P G", "C")
+      + jobs("south", 8, 9, "P G"),
+  )
+}
+
+fn load_east() {
+  load("receipts", jobs("east", 0, 0, "W", "P G") + jobs("east", 1, 100, "W T"))
+}
+
+fn with_store(scene: fn()) {
+  shop.with_server(() => {
+    load_all_but_east()
+    load_east()
+    scene()
+  })
+}
+
+// The first reminder, as in "gasket because of pump, 1736".
+fn best_reminder(query: Str) -> Text {
+  reply = admin().get("/reminders?{query}")
+  "{reply.text_at("reminders.0.part_type")} because of {reply.text_at("reminders.0.because_of")}, "
+    + "{reply.int_at("reminders.0.score")}"
+}
+
+test "a part is offered because of another type, until that pair is muted too" {
+  with_store(() => {
+    expect best_reminder("sku=P&sku=C") == "gasket because of coolant, 1769"
+    load("mutes", [mute("coolant", "gasket")])
+    expect best_reminder("sku=P&sku=C") == "gasket because of pump, 1736"
+    expect admin().get("/reminders?sku=P&sku=C").json_at("reminders.0")
+      == admin().get("/reminders?sku=P").json_at("reminders.0")
+
+    load("mutes", [mute("pump", "gasket")])
+    expect shop.suggested("sku=P&sku=C") == "" and shop.suggested("sku=G") == "C P"
+  })
+}
+
+test "a mute of everything and a mute of one pair outlast a restart, and are lifted separately" {
+  with_store(() => {
+    load("mutes", [mute("coolant", "pump"), mute("coolant")])
+    scenarios.kill()
+    scenarios.start([])
+    expect admin().get("/mutes").json_at("mutes")
+      == `[{"because_of":"coolant"},{"because_of":"coolant","part_type":"pump"}]`
+    expect shop.suggested("sku=C") == "" and shop.suggested("sku=P") == "G C"
+
+    load("mutes", [lift("coolant")])
+    expect shop.suggested("sku=C") == "G"
+    load("mutes", [lift("coolant", "pump")])
+    expect shop.suggested("sku=C") == "G P"
+  })
+}
