@@ -56,6 +56,57 @@ fn best_reminder(query: Str) -> Text {
     + "{reply.int_at("reminders.0.score")}"
 }
 
+// A line for each part in the report, as in `whole_report`.
+fn report(query: Str) -> List<Text> {
+  reply = admin().get("/forgotten?{query}")
+  shop.items(reply, "branches").flat_map(branch => shop.items(reply, "{branch}.parts").map(part => {
+    after = shop.items(reply, "{part}.after").map(cause => describe_cause(reply, cause))
+    "{reply.text_at("{branch}.branch")} {reply.text_at("{part}.part_type")} {rate(reply, part)}"
+      + ": {after.join(", ")}"
+  }))
+}
+
+fn rate(reply: scenarios.Reply, path: Str) -> Text {
+  "{reply.int_at("{path}.forgotten")}/{reply.int_at("{path}.jobs")}"
+}
+
+fn describe_cause(reply: scenarios.Reply, path: Str) -> Text {
+  ids = shop.items(reply, "{path}.receipts").map(id => reply.text_at(id))
+  "{reply.text_at("{path}.part_type")} {reply.int_at("{path}.forgotten")} ({ids.join(" ")})"
+}
+
+const whole_report: List<Text> = [
+  "north gasket 7/9: pump 6 (n1 n2 n3), coolant 1 (n9)",
+  "north coolant 2/7: gasket 2 (n7 n8)",
+  "north pump 1/9: coolant 1 (n9)",
+  "south coolant 6/6: gasket 6 (s2 s3 s4)",
+  "south gasket 1/9: pump 1 (s1)",
+]
+
+test "the report is empty until there are links, and then has just what's called for" {
+  shop.with_server(() => {
+    load_all_but_east()
+    expect admin().get("/forgotten").json_at("branches") == "[]"
+    load_east()
+    expect report("") == whole_report
+  })
+}
+
+test "a part whose cause is muted is put down to the next, or isn't forgotten" {
+  with_store(() => {
+    load("mutes", [mute("pump", "gasket")])
+    expect report("")[0] == "north gasket 5/9: coolant 5 (n1 n2 n3)"
+    expect report("")[1..] == whole_report[1..4]
+  })
+}
+
+test "a part that's returned is neither forgotten nor a cause" {
+  with_store(() => {
+    load("returns", [shop.give_back("a", "n1", "P"), shop.give_back("b", "n2-later", "G")])
+    expect report("")[0] == "north gasket 6/8: pump 4 (n3 n4 n5), coolant 2 (n1 n9)"
+  })
+}
+
 test "a part is offered because of another type, until that pair is muted too" {
   with_store(() => {
     expect best_reminder("sku=P&sku=C") == "gasket because of coolant, 1769"
@@ -66,6 +117,7 @@ test "a part is offered because of another type, until that pair is muted too" {
 
     load("mutes", [mute("pump", "gasket")])
     expect shop.suggested("sku=P&sku=C") == "" and shop.suggested("sku=G") == "C P"
+    expect report("") == whole_report[1..4]
   })
 }
 
@@ -77,10 +129,11 @@ test "a mute of everything and a mute of one pair outlast a restart, and are lif
     expect admin().get("/mutes").json_at("mutes")
       == `[{"because_of":"coolant"},{"because_of":"coolant","part_type":"pump"}]`
     expect shop.suggested("sku=C") == "" and shop.suggested("sku=P") == "G C"
+    expect shop.report("branch=north") == "north: gasket 6/9, coolant 2/7"
 
     load("mutes", [lift("coolant")])
     expect shop.suggested("sku=C") == "G"
     load("mutes", [lift("coolant", "pump")])
-    expect shop.suggested("sku=C") == "G P"
+    expect shop.suggested("sku=C") == "G P" and report("") == whole_report
   })
 }

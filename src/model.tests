@@ -249,31 +249,63 @@ fn Store.view(self, group: [Receipt]) -> JobView {
   }
 }
 
-data Forgotten is Json { part_type: Text, forgotten: Int, jobs: Int }
+data Cause is Json { part_type: Text, forgotten: Int, receipts: List<Text> }
+data Forgotten is Json { part_type: Text, forgotten: Int, jobs: Int, after: List<Cause> }
 data BranchReport is Json { branch: Text, parts: List<Forgotten> }
 data Question { branch: Text?, from: Date?, to: Date?, limit: Size }
 
-fn report(jobs: [JobView], asked: Question) -> List<BranchReport> {
-  counted = jobs
-    .filter(job => asked.branch is none or asked.branch == job.branch)
-    .filter(job => not (asked.from is some(day) and job.started_at < day.start_of_day()))
-    .filter(job => not (asked.to is some(day) and job.started_at >= day.start_of_day() + 24h))
+// A type in a repair. If it was forgotten, `cause` is the type that it's put down to.
+data Purchase { first_receipt: Receipt, part_type: Text, cause: Text? }
+
+fn Store.purchases(self) -> List<Purchase> {
+  jobs = @jobs()
+  @repairs().flat_map(group => {
+    trips = @trips(group)
+    trips.map((part_type, trip) => {
+      callers = trips.keys().filter(one => trips[one] < trip and @calls_for(jobs, one, part_type))
+      cause = callers.min_by(one => (-shared(jobs, one, part_type).0, one[..]))
+      Purchase { first_receipt: group[0], part_type, cause }
+    })
+  })
+}
+
+fn report(purchases: [Purchase], asked: Question) -> List<BranchReport> {
+  counted = purchases.filter(each => {
+    start = each.first_receipt.sold_at
+    not (asked.from is some(first) and start < first.start_of_day())
+      and not (asked.to is some(last) and start >= last.start_of_day() + 24h)
+  })
+
   branches
+    .filter(branch => asked.branch is none or asked.branch == branch)
     .map(branch => {
-      bought = counted.filter(job => job.branch == branch).flat_map(job => job.parts)
-      BranchReport { branch, parts: most_forgotten(bought).first_items(asked.limit) }
+      parts = distinct(counted.map(each => each.part_type))
+        .map(part_type => forgotten_at(branch, part_type, counted))
+        .filter(part => part.forgotten > 0)
+        .sorted_by(part => -part.forgotten)
+      BranchReport { branch, parts: parts.first_items(asked.limit) }
     })
     .filter(each => not each.parts.is_empty())
 }
 
-fn most_forgotten(bought: [JobPart]) -> List<Forgotten> {
-  distinct(bought.map(part => part.part_type))
+fn forgotten_at(branch: Str, part_type: Str, purchases: [Purchase]) -> Forgotten {
+  here =
+    purchases.filter(each => each.part_type == part_type and each.first_receipt.branch == branch)
+  forgotten = here.count(each => each.cause is not none)
+  Forgotten { part_type, forgotten, jobs: here.size, after: causes(here) }
+}
+
+fn causes(purchases: [Purchase]) -> List<Cause> {
+  distinct(purchases.filter_map(each => each.cause))
     .map(part_type => {
-      own = bought.filter(part => part.part_type == part_type)
-      Forgotten { part_type, forgotten: own.count(part => part.trip > 1), jobs: own.size }
+      ids = purchases
+        .filter(each => each.cause == part_type)
+        .map(each => each.first_receipt)
+        .sorted_by(first => (-first.sold_at.ms(), first.id[..]))
+        .map(first => first.id)
+      Cause { part_type, forgotten: ids.size, receipts: ids.first_items(3) }
     })
-    .filter(each => each.forgotten > 0)
-    .sorted_by(each => -each.forgotten)
+    .sorted_by(cause => -cause.forgotten)
 }
 
 // ## Random histories
@@ -343,6 +375,17 @@ fn return_more(edit rng: Rng, edit store: Store) {
   }
 
   load("returns", store.returns.last_items(3))
+}
+
+// Links the types in a history whose repairs are too few, or too much alike, to have a report.
+fn load_other_repairs(edit store: Store) {
+  sales = List.filled_by(200, i => {
+    kit = if i < 5 { "pump-1 gasket-1 belt-1" } else { "wiper-1 towel-1" }
+    shop.receipt("other{i}", "other{i}", 9h, kit)
+  })
+
+  store.receipts.extend(sales)
+  load("receipts", sales)
 }
 
 fn Store.put_part(edit self, part: Part) {
@@ -466,10 +509,10 @@ fn given_report(asked: Question) -> List<BranchReport> {
 
 // Some jobs start at the very moment that the 25th begins, and some just as the 27th is over.
 fn compare_reports(store: Store) {
-  jobs = store.repairs().map(group => store.view(group))
+  purchases = store.purchases()
   all = Question { branch: none, from: none, to: none, limit: 10 }
   (from, to) = (Date.of(2027, 2, 25), Date.of(2027, 2, 27))
-  expect not report(jobs, all).is_empty()
+  expect not report(purchases, all).is_empty()
   for asked in [
     all,
     Question { ..all, limit: 1 },
@@ -478,7 +521,7 @@ fn compare_reports(store: Store) {
     Question { ..all, to },
     Question { branch: "south", from, to: from, limit: 2 },
   ] {
-    expect given_report(asked) == report(jobs, asked)
+    expect given_report(asked) == report(purchases, asked)
   }
 }
 
@@ -488,6 +531,9 @@ fn compare_muted_answers(store: Store) {
     sale = sale_now(skus, "civic")
     expect given_reminders(sale) == store.reminders(jobs, sale)
   }
+
+  all = Question { branch: none, from: none, to: none, limit: 10 }
+  expect given_report(all) == report(store.purchases(), all)
 }
 
 test "the server agrees with the model" {
@@ -538,6 +584,7 @@ test "after each change to a history that's full of exchanges, the trips are the
 
     compare_counts(store)
     compare_jobs(store)
+    load_other_repairs(edit store)
     compare_reports(store)
     expect store.receipts.count(each => store.replacement(each) is not none) >= 5
   })
@@ -631,6 +678,7 @@ test "after each change to the mutes the answers are the model's, and lifting th
     compare_muted_answers(store)
     compare_counts(store)
     compare_jobs(store)
+    compare_reports(store)
     expect given_reminders(sale_now("pump-1", "civic")).size == 3
   })
 }
@@ -660,6 +708,7 @@ test "a change that reaches over a thousand receipts gives the model's counts" {
     store.returns.push(Return { id: "r", receipt: earliest.id, lines: earliest.lines })
     load("returns", store.returns)
     compare_counts(store)
+    load_other_repairs(edit store)
     compare_reports(store)
   })
 }

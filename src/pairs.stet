@@ -1,5 +1,6 @@
 // Running counts of jobs, so that a reminder never has to read the history. Each ordered pair of
 // part types has a row, and a type's pair with itself counts all of its jobs.
+import sql
 import server/db { Tx }
 import ./access { Turn }
 import ./ranking { Candidate }
@@ -43,7 +44,19 @@ fn adjust(turn: Turn, edit tx: Tx, job_ids: [Text], sign: Int) {
 // suggested, and those are left in the database.
 pub fn candidates(edit tx: Tx, triggers: [Text]) -> List<Candidate> {
   tx.all<Candidate>("""
-    select shared.trigger, shared.companion, shared.jobs as together, shared.came_back,
+    select * from {possible_links()} candidate where trigger = any({triggers})
+      and together * {ranking.comeback_weight} * 1000 >= {ranking.min_score} * trigger_jobs
+    """)
+}
+
+// The evidence for each pair whose companion has been bought on a later trip, whatever its score.
+pub fn with_comebacks(edit tx: Tx) -> List<Candidate> {
+  tx.all<Candidate>("select * from {possible_links()} candidate where came_back > 0")
+}
+
+fn possible_links() -> sql.Rows<Candidate> {
+  """
+    select one.trigger, shared.companion, shared.jobs as together, shared.came_back,
       one.jobs as trigger_jobs, other.jobs as companion_jobs, job_total.jobs as all_jobs,
       one.alone as trigger_alone, other.alone as companion_alone, job_total.alone as all_alone,
       exists (
@@ -55,8 +68,7 @@ pub fn candidates(edit tx: Tx, triggers: [Text]) -> List<Candidate> {
     join {access.pairs()} other
       on other.trigger = shared.companion and other.companion = shared.companion
     join {access.job_total()} on job_total.id = 1
-    where one.trigger = any({triggers}) and one.companion = one.trigger
+    where one.companion = one.trigger
       and shared.companion <> shared.trigger and shared.jobs >= {ranking.min_together}
-      and shared.jobs * {ranking.comeback_weight} * 1000 >= {ranking.min_score} * one.jobs
-    """)
+    """
 }

@@ -8,6 +8,8 @@ import server/http
 import server/verbs { Verbs }
 import ./access { Manager }
 import ./inputs { Code }
+import ./pairs
+import ./ranking { Candidate }
 
 pub fn add_routes(edit router: http.Router<access.Bearer>) {
   router.query("GET /job", show_job)
@@ -58,33 +60,45 @@ fn show_job(_: Manager, edit tx: Tx, query: JobQuery) -> JobView {
   }
 }
 
+const max_receipts_shown = 3
+
 type PerBranch = Int where 1 <= it <= 1000
 
 // The dates are in UTC, and both are included.
 data ForgottenQuery is http.Query { branch: Code?, from: Date?, to: Date?, limit: PerBranch = 10 }
 
-// Of the branch's `jobs` with this type, the customer came back for it in `forgotten`.
-data ForgottenPart is Json, Row { part_type: Text, name: Text, forgotten: Int, jobs: Int }
+// A type that a forgotten one was put down to, in `forgotten` jobs.
+data Cause is Json { part_type: Text, name: Text, forgotten: Int, receipts: List<Text> }
+
+// Of the branch's `jobs` with this type, it was forgotten in `forgotten`.
+data ForgottenPart is Json, Row {
+  part_type: Text,
+  name: Text,
+  forgotten: Int,
+  jobs: Int,
+  after: json.AsText<List<Cause>>,
+}
+
 data ForgottenRow is Row { branch: Text, part: ForgottenPart }
 data BranchReport is Json { branch: Text, parts: List<ForgottenPart> }
 data ForgottenReport is Json { branches: List<BranchReport> }
 
-// Ranks each branch's part types by how often they were first bought on a later trip.
+// Ranks each branch's part types by how often they were bought on a later trip than a type that
+// calls for them.
 fn show_forgotten(_: Manager, edit tx: Tx, query: ForgottenQuery) -> ForgottenReport {
   if query.from is some(first) and query.to is some(last) and last < first {
     fail error.with_field(error.bad_request("is before from"), "to")
   }
 
+  calls = calls_among(pairs.with_comebacks(edit tx))
   rows = tx.all<ForgottenRow>("""
-    select branch, ranked.part_type, name, forgotten, jobs from (
-      select branch, part_type, count(*) as jobs, count(*) filter (where trip > 1) as forgotten,
-        row_number() over (
-          partition by branch order by count(*) filter (where trip > 1) desc, part_type) as place
-      from {repairs_asked_for(query)} join {access.job_parts()} on job_id = job.id
-      group by branch, part_type
+    select branch, ranked.part_type, forgotten, jobs, after,
+      (select name from {access.part_types()} where code = ranked.part_type) as name
+    from (
+      select *, row_number() over (partition by branch order by forgotten desc, part_type) as place
+      from {tallies(repairs_asked_for(query), calls)} tally where after is not null
     ) ranked
-    join {access.part_types()} on code = ranked.part_type
-    where forgotten > 0 and place <= {query.limit}
+    where place <= {query.limit}
     order by branch, place
     """)
   var branches = List<BranchReport>()
@@ -93,6 +107,71 @@ fn show_forgotten(_: Manager, edit tx: Tx, query: ForgottenQuery) -> ForgottenRe
   }
 
   ForgottenReport { branches }
+}
+
+// For each type, the types that call for it, and how many jobs it shares with each.
+type Calls = Map<Text, Map<Text, Int>>
+
+fn calls_among(candidates: [Candidate]) -> Calls {
+  var calls: Calls = Map()
+  for pair in candidates {
+    if pair.is_called_for() {
+      calls.get_or_insert(pair.companion, Map())[pair.trigger] = pair.evidence.together
+    }
+  }
+
+  calls
+}
+
+data Lapse is Row { job_id: Text, branch: Text, started_at: Moment, part_type: Text, cause: Text }
+
+// Each type that was forgotten in one of the repairs, with the one type that it's put down to. The
+// calls are looked up in JSON, since a join with a list that has no index can scan it for each row.
+fn lapses(repairs: sql.Rows<access.Jobs>, calls: Calls) -> sql.Rows<Lapse> {
+  """
+    select distinct on (job.id, later.part_type)
+      job.id as job_id, branch, started_at, later.part_type, earlier.part_type as cause
+    from {repairs}
+    join {access.job_parts()} later on later.job_id = job.id and later.trip > 1
+    join {access.job_parts()} earlier on earlier.job_id = job.id and earlier.trip < later.trip
+    cross join lateral (
+      select ({json.AsText(calls)}::jsonb -> later.part_type -> earlier.part_type)::bigint as together
+    ) called_for
+    where together is not null
+    order by job.id, later.part_type, together desc, earlier.part_type collate "C"
+    """
+}
+
+data Tally is Row {
+  branch: Text,
+  part_type: Text,
+  jobs: Int,
+  forgotten: Int,
+  after: json.AsText<List<Cause>>?,
+}
+
+// A row for each type that each branch sold. Its two kinds of count are stacked and not joined,
+// since a join of them would have no index either.
+fn tallies(repairs: sql.Rows<access.Jobs>, calls: Calls) -> sql.Rows<Tally> {
+  """
+    select branch, part_type, sum(jobs)::bigint as jobs, sum(forgotten)::bigint as forgotten,
+      json_agg(
+        json_build_object(
+          'part_type', cause, 'forgotten', forgotten, 'receipts', receipts,
+          'name', (select name from {access.part_types()} where code = counts.cause))
+        order by forgotten desc, cause collate "C"
+      ) filter (where cause is not null) as after
+    from (
+      select branch, part_type, 0 as jobs, count(*) as forgotten, cause,
+        (array_agg(job_id order by started_at desc, job_id collate "C"))[:{max_receipts_shown}::int]
+          as receipts
+      from {lapses(repairs, calls)} lapse group by branch, part_type, cause
+      union all
+      select branch, part_type, count(*), 0, null, null
+      from {repairs} join {access.job_parts()} on job_id = job.id group by branch, part_type
+    ) counts
+    group by branch, part_type
+    """
 }
 
 fn repairs_asked_for(query: ForgottenQuery) -> sql.Rows<access.Jobs> {

@@ -9,6 +9,7 @@ fn at_south(take sale: shop.Receipt) -> shop.Receipt { shop.Receipt { ..sale, br
 
 fn with_comebacks(scene: fn()) {
   shop.with_catalog(() => {
+    shop.load_links("pump-1 gasket-1 belt-1 hose-1", "wiper-1")
     load("receipts", [
       receipt("a1", "ann", 9h, "pump-1"),
       receipt("a2", "ann", 15h, "gasket-1 gasket-1 belt-1 pump-1"),
@@ -50,5 +51,34 @@ test "a job isn't reported while it has over 50 types" {
     expect report("branch=south") == ""
     load("returns", [give_back("r", "d3", "t0")])
     expect report("branch=south") == "south: hose 1/1"
+  })
+}
+
+test "a link that's too weak for a reminder, to a part that fits nothing, still counts" {
+  var sales = List.filled_by(1000, i => receipt("w{i}", "w{i}", 9h, "wiper-1"))
+  for i in 0..151 { sales.push(receipt("p{i}", "p{i}", 9h + 1m * i, "pump-1")) }
+  for i in 0..5 {
+    sales.push(receipt("t{i}", "p{i}", if i < 4 { 15h } else { 9h }, "t0"))
+  }
+
+  shop.with_catalog(() => {
+    _ = shop.load_other_types(1)
+    for batch in sales.chunks(1000) { load("receipts", batch) }
+    expect report("") == "north: t0 4/5"
+    expect admin().get("/forgotten").json_at("branches.0.parts.0.after")
+      == `[{"part_type":"pump","name":"PUMP","forgotten":4,"receipts":["p3","p2","p1"]}]`
+  })
+}
+
+test "a type's code may look like JSON, or like a place in a list" {
+  (first, later) = (`a"b\c,{é}`, "0")
+  shop.with_catalog(() => {
+    load("part_types", [first, later].map(code => shop.PartType { code, name: code }))
+    load("parts", [first, later].map(code => shop.Part { sku: code, part_type: code }))
+    shop.load_links("{first} {later}", "wiper-1")
+    load("receipts", [receipt("NULL", "ann", 9h, first), receipt("b", "ann", 15h, later)])
+    expect report("") == "north: 0 1/1"
+    expect admin().get("/forgotten").json_at("branches.0.parts.0.after.0")
+      == json.encode(Cause { part_type: first, name: first, forgotten: 1, receipts: ["NULL"] })
   })
 }

@@ -131,6 +131,15 @@ pub fn receipt(id: Str, customer: Str, after: Duration, skus: Str) -> Receipt {
   Receipt { id, customer, vehicle: "civic", sold_at, lines: lines(skus) }
 }
 
+// Loads enough one-trip repairs at a branch of their own for the types of `kit` to be linked.
+pub fn load_links(kit: Str, unrelated: Str) {
+  sales = List.filled_by(
+    100,
+    i => receipt("link{i}", "link{i}", 0s, if i < 10 { kit } else { unrelated }),
+  )
+  load("receipts", sales.map(sale => Receipt { ..sale, branch: "depot" }))
+}
+
 pub data Return is Json { id: Text, receipt: Text, lines: List<Line> }
 
 pub fn give_back(id: Str, receipt_id: Str, skus: Str) -> Return {
@@ -152,7 +161,7 @@ pub fn lift(because_of: Str, part_type: Text? = none) -> Mute {
 // ## Answers
 
 // The path of each item of a list in a reply.
-fn items(reply: Reply, list: Str) -> List<Text> {
+pub fn items(reply: Reply, list: Str) -> List<Text> {
   List.filled_by(reply.int_at("{list}.size"), i => "{list}.{i}")
 }
 

@@ -50,8 +50,9 @@ fn expect_new_answers() {
   scenarios.wait_for(1m, () => scenarios.anonymous().get("/healthz").end is :status(200))
   expect job_of("a2") == "a2 a3 pump:1 gasket:2" and job_of("b2") == "b2 b3 pump:1 gasket:2"
   expect stored("select id, vehicle from job where not is_repair") == "b1 null"
-  expect report("") == "north: gasket 2/2"
   expect shop.recounted() == Mismatches {}
+  shop.load_links("pump gasket", "t1")
+  expect report("") == "north: gasket 2/2"
 }
 
 test "history that an earlier release loaded has the new answers from the first request" {
