@@ -62,6 +62,7 @@ fn report(query: Str) -> List<Text> {
   shop.items(reply, "branches").flat_map(branch => shop.items(reply, "{branch}.parts").map(part => {
     after = shop.items(reply, "{part}.after").map(cause => describe_cause(reply, cause))
     "{reply.text_at("{branch}.branch")} {reply.text_at("{part}.part_type")} {rate(reply, part)}"
+      + ", elsewhere {rate(reply, "{part}.elsewhere")}, excess {reply.int_at("{part}.excess")}"
       + ": {after.join(", ")}"
   }))
 }
@@ -76,11 +77,11 @@ fn describe_cause(reply: scenarios.Reply, path: Str) -> Text {
 }
 
 const whole_report: List<Text> = [
-  "north gasket 7/9: pump 6 (n1 n2 n3), coolant 1 (n9)",
-  "north coolant 2/7: gasket 2 (n7 n8)",
-  "north pump 1/9: coolant 1 (n9)",
-  "south coolant 6/6: gasket 6 (s2 s3 s4)",
-  "south gasket 1/9: pump 1 (s1)",
+  "north gasket 7/9, elsewhere 1/10, excess 6: pump 6 (n1 n2 n3), coolant 1 (n9)",
+  "north coolant 2/7, elsewhere 6/6, excess -5: gasket 2 (n7 n8)",
+  "north pump 1/9, elsewhere 0/10, excess 1: coolant 1 (n9)",
+  "south coolant 6/6, elsewhere 2/7, excess 4: gasket 6 (s2 s3 s4)",
+  "south gasket 1/9, elsewhere 7/10, excess -6: pump 1 (s1)",
 ]
 
 test "the report is empty until there are links, and then has just what's called for" {
@@ -92,10 +93,35 @@ test "the report is empty until there are links, and then has just what's called
   })
 }
 
+test "a branch, a limit and an order pick parts, and leave their figures alone" {
+  with_store(() => {
+    expect report("branch=north&limit=2") == whole_report[..2]
+    expect report("branch=north&limit=2&order=excess") == [whole_report[0], whole_report[2]]
+    expect report("order=forgotten") == whole_report
+    for bad in ["worst", "Excess", ""] {
+      expect admin().get("/forgotten?order={bad}").status() == 400
+    }
+
+    expect admin().get("/forgotten?branch=south&limit=1").json_at("branches")
+      == `[{"branch":"south","parts":[{"part_type":"coolant","name":"COOLANT","forgotten":6,"jobs":6,`
+        + `"after":[{"part_type":"gasket","name":"GASKET","forgotten":6,"receipts":["s2","s3","s4"]}],`
+        + `"elsewhere":{"forgotten":2,"jobs":7},"excess":4}]}]`
+  })
+}
+
+test "dates narrow the other branches too, but not the links" {
+  with_store(() => {
+    expect report("from=2027-01-05") == [
+      "south coolant 6/6, elsewhere 0/0, excess 0: gasket 6 (s2 s3 s4)",
+      "south gasket 1/9, elsewhere 0/0, excess 0: pump 1 (s1)",
+    ]
+  })
+}
+
 test "a part whose cause is muted is put down to the next, or isn't forgotten" {
   with_store(() => {
     load("mutes", [mute("pump", "gasket")])
-    expect report("")[0] == "north gasket 5/9: coolant 5 (n1 n2 n3)"
+    expect report("")[0] == "north gasket 5/9, elsewhere 0/10, excess 5: coolant 5 (n1 n2 n3)"
     expect report("")[1..] == whole_report[1..4]
   })
 }
@@ -103,7 +129,8 @@ test "a part whose cause is muted is put down to the next, or isn't forgotten" {
 test "a part that's returned is neither forgotten nor a cause" {
   with_store(() => {
     load("returns", [shop.give_back("a", "n1", "P"), shop.give_back("b", "n2-later", "G")])
-    expect report("")[0] == "north gasket 6/8: pump 4 (n3 n4 n5), coolant 2 (n1 n9)"
+    expect report("")[0]
+      == "north gasket 6/8, elsewhere 1/10, excess 5: pump 4 (n3 n4 n5), coolant 2 (n1 n9)"
   })
 }
 

@@ -250,9 +250,19 @@ fn Store.view(self, group: [Receipt]) -> JobView {
 }
 
 data Cause is Json { part_type: Text, forgotten: Int, receipts: List<Text> }
-data Forgotten is Json { part_type: Text, forgotten: Int, jobs: Int, after: List<Cause> }
+data Elsewhere is Json { forgotten: Int, jobs: Int }
+
+data Forgotten is Json {
+  part_type: Text,
+  forgotten: Int,
+  jobs: Int,
+  after: List<Cause>,
+  elsewhere: Elsewhere,
+  excess: Int,
+}
+
 data BranchReport is Json { branch: Text, parts: List<Forgotten> }
-data Question { branch: Text?, from: Date?, to: Date?, limit: Size }
+data Question { branch: Text?, from: Date?, to: Date?, limit: Size, order: Text = "forgotten" }
 
 // A type in a repair. If it was forgotten, `cause` is the type that it's put down to.
 data Purchase { first_receipt: Receipt, part_type: Text, cause: Text? }
@@ -282,17 +292,29 @@ fn report(purchases: [Purchase], asked: Question) -> List<BranchReport> {
       parts = distinct(counted.map(each => each.part_type))
         .map(part_type => forgotten_at(branch, part_type, counted))
         .filter(part => part.forgotten > 0)
-        .sorted_by(part => -part.forgotten)
+        .sorted_by(part => if asked.order == "excess" { -part.excess } else { -part.forgotten })
       BranchReport { branch, parts: parts.first_items(asked.limit) }
     })
     .filter(each => not each.parts.is_empty())
 }
 
 fn forgotten_at(branch: Str, part_type: Str, purchases: [Purchase]) -> Forgotten {
-  here =
-    purchases.filter(each => each.part_type == part_type and each.first_receipt.branch == branch)
+  sold = purchases.filter(each => each.part_type == part_type)
+  here = sold.filter(each => each.first_receipt.branch == branch)
+  others = sold.filter(each => each.first_receipt.branch != branch)
   forgotten = here.count(each => each.cause is not none)
-  Forgotten { part_type, forgotten, jobs: here.size, after: causes(here) }
+  elsewhere = Elsewhere {
+    forgotten: others.count(each => each.cause is not none),
+    jobs: others.size,
+  }
+
+  excess = if others.is_empty() {
+    0
+  } else {
+    forgotten - (here.size * elsewhere.forgotten).ceil_div(others.size)
+  }
+
+  Forgotten { part_type, forgotten, jobs: here.size, after: causes(here), elsewhere, excess }
 }
 
 fn causes(purchases: [Purchase]) -> List<Cause> {
@@ -503,7 +525,7 @@ fn given_report(asked: Question) -> List<BranchReport> {
   from = asked.from.map(day => day.text()) else ""
   to = asked.to.map(day => day.text()) else ""
   query = "branch={asked.branch else ""}&from={from}&to={to}&limit={asked.limit}"
-  reply = admin().get("/forgotten?{query}")
+  reply = admin().get("/forgotten?{query}&order={asked.order}")
   json.decode<List<BranchReport>>(reply.json_at("branches")) catch e { panic("{e}") }
 }
 
@@ -517,6 +539,8 @@ fn compare_reports(store: Store) {
     all,
     Question { ..all, limit: 1 },
     Question { ..all, branch: "north" },
+    Question { ..all, order: "excess" },
+    Question { ..all, order: "excess", branch: "east", limit: 2 },
     Question { ..all, from },
     Question { ..all, to },
     Question { branch: "south", from, to: from, limit: 2 },

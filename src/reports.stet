@@ -63,9 +63,23 @@ fn show_job(_: Manager, edit tx: Tx, query: JobQuery) -> JobView {
 const max_receipts_shown = 3
 
 type PerBranch = Int where 1 <= it <= 1000
+type Order = forgotten | excess
 
 // The dates are in UTC, and both are included.
-data ForgottenQuery is http.Query { branch: Code?, from: Date?, to: Date?, limit: PerBranch = 10 }
+data ForgottenQuery is http.Query {
+  branch: Code?,
+  from: Date?,
+  to: Date?,
+  order: Order = :forgotten,
+  limit: PerBranch = 10,
+}
+
+data Elsewhere is Json { forgotten: Int, jobs: Int }
+
+Elsewhere is Row {
+  forgotten as "forgotten_elsewhere"
+  jobs as "jobs_elsewhere"
+}
 
 // A type that a forgotten one was put down to, in `forgotten` jobs.
 data Cause is Json { part_type: Text, name: Text, forgotten: Int, receipts: List<Text> }
@@ -77,6 +91,8 @@ data ForgottenPart is Json, Row {
   forgotten: Int,
   jobs: Int,
   after: json.AsText<List<Cause>>,
+  elsewhere: Elsewhere,
+  excess: Int,
 }
 
 data ForgottenRow is Row { branch: Text, part: ForgottenPart }
@@ -91,12 +107,18 @@ fn show_forgotten(_: Manager, edit tx: Tx, query: ForgottenQuery) -> ForgottenRe
   }
 
   calls = calls_among(pairs.with_comebacks(edit tx))
+  measure: sql.Fragment<Order> = match query.order {
+    :forgotten => "forgotten"
+    :excess => "excess"
+  }
+
   rows = tx.all<ForgottenRow>("""
     select branch, ranked.part_type, forgotten, jobs, after,
+      forgotten_elsewhere, jobs_elsewhere, excess,
       (select name from {access.part_types()} where code = ranked.part_type) as name
     from (
-      select *, row_number() over (partition by branch order by forgotten desc, part_type) as place
-      from {tallies(repairs_asked_for(query), calls)} tally where after is not null
+      select *, row_number() over (partition by branch order by {measure} desc, part_type) as place
+      from {comparisons(query, calls)} comparison where after is not null
     ) ranked
     where place <= {query.limit}
     order by branch, place
@@ -174,9 +196,27 @@ fn tallies(repairs: sql.Rows<access.Jobs>, calls: Calls) -> sql.Rows<Tally> {
     """
 }
 
-fn repairs_asked_for(query: ForgottenQuery) -> sql.Rows<access.Jobs> {
+data Comparison is Row { tally: Tally, elsewhere: Elsewhere, excess: Int }
+
+// Every branch is counted, and compared with the rest, before the one that's asked for is picked.
+fn comparisons(query: ForgottenQuery, calls: Calls) -> sql.Rows<Comparison> {
+  all: sql.Rows<Comparison> = """
+    select *,
+      case when jobs_elsewhere = 0 then 0
+        else forgotten - (jobs * forgotten_elsewhere + jobs_elsewhere - 1) / jobs_elsewhere
+      end as excess
+    from (
+      select *, (sum(forgotten) over same_type)::bigint - forgotten as forgotten_elsewhere,
+        (sum(jobs) over same_type)::bigint - jobs as jobs_elsewhere
+      from {tallies(repairs_in_dates(query), calls)} tally
+      window same_type as (partition by part_type)
+    ) compared
+    """
+  if query.branch is some(branch) { all.where("branch = {branch}") } else { all }
+}
+
+fn repairs_in_dates(query: ForgottenQuery) -> sql.Rows<access.Jobs> {
   var repairs = access.jobs().where("is_repair")
-  if query.branch is some(branch) { repairs = repairs.where("branch = {branch}") }
   if query.from is some(first) {
     repairs = repairs.where("started_at >= {first}::date::timestamp at time zone 'UTC'")
   }
