@@ -54,6 +54,7 @@
   up to 200 characters, a receipt or a basket up to 1,000 lines, and a line up to a million units.
   A basket also has to fit in 32 KB of headers, or gets 414.
 - Loads take turns, and one may take ten minutes including its wait. Reminders and reports don't wait for them.
+- A report may take five minutes.
 - A batch of mutes takes its turn among the loads, and has their limits of size and time.
 - Setting and lifting one mute in the same batch gets 400, and lifting a mute of an unknown type gets 422.
   A `part_type` of null is the same as none, so it mutes everything.

@@ -28,5 +28,7 @@ with shop.server():
         load("returns", [{"id": each["id"], "receipt": each["id"], "lines": each["lines"]} for each in sales[:1000]])
     with timed("1,000 receipts that are three years late"):
         load("receipts", [{**each, "id": "late-" + each["id"]} for each in sales[:1000]])
+    with timed("the report for all of that"):
+        shop.call("/forgotten?limit=1000")
     with timed("recounting all of that"):
         shop.check_counts()

@@ -49,9 +49,21 @@ pub fn candidates(edit tx: Tx, triggers: [Text]) -> List<Candidate> {
     """)
 }
 
-// The evidence for each pair whose companion has been bought on a later trip, whatever its score.
-pub fn with_comebacks(edit tx: Tx) -> List<Candidate> {
-  tx.all<Candidate>("select * from {possible_links()} candidate where came_back > 0")
+const triggers_per_read = 100
+
+// The pairs whose trigger calls for their companion, and has been bought on an earlier trip than
+// it. A chain has far more pairs than links, so they're sifted a few triggers at a time.
+pub fn calls_with_comebacks(edit tx: Tx) -> List<Candidate> {
+  types = tx.all<Text>("select trigger from {access.pairs()} where trigger = companion")
+  var calls = List<Candidate>()
+  for triggers in types.chunks(triggers_per_read) {
+    found = tx.all<Candidate>("""
+      select * from {possible_links()} candidate where trigger = any({triggers}) and came_back > 0
+      """)
+    calls.append(found.filter(pair => pair.is_called_for()))
+  }
+
+  calls
 }
 
 fn possible_links() -> sql.Rows<Candidate> {

@@ -11,9 +11,12 @@ import ./inputs { Code }
 import ./pairs
 import ./ranking { Candidate }
 
+// A chain's report can have hundreds of thousands of parts, each with its causes.
+const report_limits = http.Options { time_limit: 5m, cpu: 5s, memory: 1 << 30 }
+
 pub fn add_routes(edit router: http.Router<access.Bearer>) {
   router.query("GET /job", show_job)
-  router.query("GET /forgotten", show_forgotten)
+  router.with(report_limits, long => long.query("GET /forgotten", show_forgotten))
 }
 
 data JobQuery is http.Query { receipt: Code }
@@ -106,7 +109,7 @@ fn show_forgotten(_: Manager, edit tx: Tx, query: ForgottenQuery) -> ForgottenRe
     fail error.with_field(error.bad_request("is before from"), "to")
   }
 
-  calls = calls_among(pairs.with_comebacks(edit tx))
+  calls = by_companion(pairs.calls_with_comebacks(edit tx))
   measure: sql.Fragment<Order> = match query.order {
     :forgotten => "forgotten"
     :excess => "excess"
@@ -134,12 +137,10 @@ fn show_forgotten(_: Manager, edit tx: Tx, query: ForgottenQuery) -> ForgottenRe
 // For each type, the types that call for it, and how many jobs it shares with each.
 type Calls = Map<Text, Map<Text, Int>>
 
-fn calls_among(candidates: [Candidate]) -> Calls {
+fn by_companion(called_for: [Candidate]) -> Calls {
   var calls: Calls = Map()
-  for pair in candidates {
-    if pair.is_called_for() {
-      calls.get_or_insert(pair.companion, Map())[pair.trigger] = pair.evidence.together
-    }
+  for pair in called_for {
+    calls.get_or_insert(pair.companion, Map())[pair.trigger] = pair.evidence.together
   }
 
   calls

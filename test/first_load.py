@@ -1,5 +1,5 @@
 #!/usr/bin/env python3
-"""A load into a new database, which has no statistics yet, doesn't scan a table for each receipt."""
+"""In a new database, which has no statistics yet, a load and a report don't scan a table for each receipt."""
 import os
 import random
 import subprocess
@@ -14,6 +14,7 @@ receipts = [receipt for number in range(12_000) for receipt in shop.repair(rng, 
 with shop.server():
     shop.load_catalog(KITS)
     shop.load("receipts", receipts)
+    assert len(shop.call("/forgotten")["branches"]) == 5
 
 time.sleep(1)  # A connection reports its statistics as it ends.
 query = "select sum(seq_tup_read) from pg_stat_user_tables"
