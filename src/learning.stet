@@ -18,6 +18,9 @@ const max_read_ahead = 20_000
 // A change can move all of its customer's later jobs, but seldom does. So it's followed a stretch
 // at a time, for as long as it makes a difference.
 pub fn relearn(turn: Turn, edit tx: Tx, receipt_ids: [Text]) {
+  // What's learned while a pair is muted is what would have been learned anyway.
+  claim access.mutes never called
+
   var changed = Set.of(receipt_ids), look_ahead = first_look_ahead
   changed.add_all(exchanges.rematch(turn, edit tx, changed))
   while not changed.is_empty() {

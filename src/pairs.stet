@@ -54,6 +54,10 @@ const triggers_per_read = 100
 // The pairs whose trigger calls for their companion, and has been bought on an earlier trip than
 // it. A chain has far more pairs than links, so they're sifted a few triggers at a time.
 pub fn calls_with_comebacks(edit tx: Tx) -> List<Candidate> {
+  claim if succeeds {
+    every pair in result { pair.evidence.is_linked() and not pair.is_muted }
+  }
+
   types = tx.all<Text>("select trigger from {access.pairs()} where trigger = companion")
   var calls = List<Candidate>()
   for triggers in types.chunks(triggers_per_read) {

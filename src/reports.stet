@@ -102,20 +102,89 @@ data ForgottenRow is Row { branch: Text, part: ForgottenPart }
 data BranchReport is Json { branch: Text, parts: List<ForgottenPart> }
 data ForgottenReport is Json { branches: List<BranchReport> }
 
-// Ranks each branch's part types by how often they were bought on a later trip than a type that
-// calls for them.
+// A type was forgotten if it was first bought on a later trip than one that calls for it.
 fn show_forgotten(_: Manager, edit tx: Tx, query: ForgottenQuery) -> ForgottenReport {
   if query.from is some(first) and query.to is some(last) and last < first {
     fail error.with_field(error.bad_request("is before from"), "to")
   }
 
+  rows = explained_rows(edit tx, query)
+  var branches = List<BranchReport>()
+  for own in rows.chunks_by(row => row.branch) {
+    branches.push(BranchReport { branch: own[0].branch, parts: own.map(row => row.part) })
+  }
+
+  ForgottenReport { branches }
+}
+
+// The report's rows, checked so that a slip in the SQL can be caught.
+fn explained_rows(edit tx: Tx, query: ForgottenQuery) -> List<ForgottenRow> {
+  claim if succeeds {
+    every row in result {
+      row.part.forgotten == row.part.after.value.sum(cause => cause.forgotten)
+    }
+  }
+
+  // Nobody is blamed over a pair that's muted, or that only sells together by chance.
+  claim if succeeds {
+    any pairs.calls_with_comebacks(_) returned read_pairs {
+      every row in result {
+        every cause in row.part.after.value {
+          any pair in read_pairs {
+            pair.trigger == cause.part_type
+              and pair.companion == row.part.part_type
+              and pair.evidence.is_linked()
+              and not pair.is_muted
+          }
+        }
+      }
+    }
+  }
+
   calls = by_companion(pairs.calls_with_comebacks(edit tx))
+  rows = ranked_rows(edit tx, query, calls)
+  if not rows.all(row => row.part.is_explained_by(calls)) {
+    panic("the query puts each forgotten part down to one type that calls for it")
+  }
+
+  rows
+}
+
+fn ForgottenPart.is_explained_by(self, calls: Calls) -> Bool {
+  @forgotten == @after.value.sum(cause => cause.forgotten)
+    and @after.value.all(cause => has_call(calls, cause.part_type, @part_type))
+}
+
+// For each type, the types that call for it, and how many jobs it shares with each.
+type Calls = Map<Text, Map<Text, Int>>
+
+fn has_call(calls: Calls, trigger: Text, companion: Text) -> Bool {
+  calls.get(companion) is some(callers) and callers.has(trigger)
+}
+
+fn by_companion(called_for: [Candidate]) -> Calls {
+  claim every trigger: Text {
+    every companion: Text {
+      has_call(result, trigger, companion)
+        == any pair in called_for { pair.trigger == trigger and pair.companion == companion }
+    }
+  }
+
+  var calls: Calls = Map()
+  for pair in called_for {
+    calls.get_or_insert(pair.companion, Map())[pair.trigger] = pair.evidence.together
+  }
+
+  calls
+}
+
+fn ranked_rows(edit tx: Tx, query: ForgottenQuery, calls: Calls) -> List<ForgottenRow> {
   measure: sql.Fragment<Order> = match query.order {
     :forgotten => "forgotten"
     :excess => "excess"
   }
 
-  rows = tx.all<ForgottenRow>("""
+  tx.all<ForgottenRow>("""
     select branch, ranked.part_type, forgotten, jobs, after,
       forgotten_elsewhere, jobs_elsewhere, excess,
       (select name from {access.part_types()} where code = ranked.part_type) as name
@@ -126,24 +195,6 @@ fn show_forgotten(_: Manager, edit tx: Tx, query: ForgottenQuery) -> ForgottenRe
     where place <= {query.limit}
     order by branch, place
     """)
-  var branches = List<BranchReport>()
-  for own in rows.chunks_by(row => row.branch) {
-    branches.push(BranchReport { branch: own[0].branch, parts: own.map(row => row.part) })
-  }
-
-  ForgottenReport { branches }
-}
-
-// For each type, the types that call for it, and how many jobs it shares with each.
-type Calls = Map<Text, Map<Text, Int>>
-
-fn by_companion(called_for: [Candidate]) -> Calls {
-  var calls: Calls = Map()
-  for pair in called_for {
-    calls.get_or_insert(pair.companion, Map())[pair.trigger] = pair.evidence.together
-  }
-
-  calls
 }
 
 data Lapse is Row { job_id: Text, branch: Text, started_at: Moment, part_type: Text, cause: Text }
