@@ -42,6 +42,7 @@
 - One receipt can be the replacement for several.
 - A job counts toward the branch and the date of its first receipt, wherever the customer came back to.
 - The report leaves out types and branches with nothing forgotten, and its ties go by the type's code.
+  Branches and parts are in the database's order for text. Causes, their receipts and mutes go by bytes.
 - A tie between reminders goes to the one with more comebacks, and then by the type's code.
 - A receipt that's dated ahead of the server's clock isn't taken as already bought until that time.
 - A reminder lists the first ten parts that fit, by SKU. With no vehicle, or one that has no

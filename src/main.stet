@@ -4,7 +4,7 @@
 // catalog.stet, receipts.stet and returns.stet load the store's data. In the same transaction,
 // exchanges.stet finds replacements and learning.stet regroups the sales, both by the rules in
 // jobs.stet, and pairs.stet updates the counts. reminders.stet picks from those by the rules in
-// ranking.stet, and reports.stet reads the jobs. mutes.stet saves the pairs that managers mute.
+// ranking.stet, and reports.stet reads the jobs. Both leave out the pairs that mutes.stet saves.
 // recount.stet checks the counts in the background, and upgrade.stet relearns an earlier release's
 // history at startup.
 
