@@ -70,20 +70,23 @@ pub fn calls_with_comebacks(edit tx: Tx) -> List<Candidate> {
   calls
 }
 
+// The mutes are joined because a subquery looks so costly, when the statistics are out of date,
+// that Postgres spends 150 ms compiling the statement for each reminder.
 fn possible_links() -> sql.Rows<Candidate> {
   """
     select one.trigger, shared.companion, shared.jobs as together, shared.came_back,
       one.jobs as trigger_jobs, other.jobs as companion_jobs, job_total.jobs as all_jobs,
       one.alone as trigger_alone, other.alone as companion_alone, job_total.alone as all_alone,
-      exists (
-        select from {access.mutes()}
-        where mute.trigger = shared.trigger and mute.companion in (shared.companion, shared.trigger)
-      ) as is_muted
+      pair_mute.trigger is not null or type_mute.trigger is not null as is_muted
     from {access.pairs()} one
     join {access.pairs()} shared on shared.trigger = one.trigger
     join {access.pairs()} other
       on other.trigger = shared.companion and other.companion = shared.companion
     join {access.job_total()} on job_total.id = 1
+    left join {access.mutes()} pair_mute
+      on pair_mute.trigger = shared.trigger and pair_mute.companion = shared.companion
+    left join {access.mutes()} type_mute
+      on type_mute.trigger = one.trigger and type_mute.companion = one.trigger
     where one.companion = one.trigger
       and shared.companion <> shared.trigger and shared.jobs >= {ranking.min_together}
     """
