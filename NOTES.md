@@ -1,9 +1,10 @@
 # Notes
 
 ## Open questions
-- Does an exchanged part count as "bought earlier, and kept" (rule 10)? Someone buys a pump, comes back for
-  a gasket, and then swaps the pump. Trips haven't changed, so the rule is read as being about types: a pump
-  was bought first and a pump was kept, and the gasket is still reported as forgotten.
+- What if the part that a customer last bought isn't known to fit? It's to come first "even if it wouldn't be
+  listed today", but rule 1 outranks that. So it may come from beyond the first ten, but is left out if it was
+  last said not to fit, or is neither universal nor has a fitment for the vehicle. The list is then by SKU, with
+  no `last_bought`: an older purchase doesn't take its place, since that isn't the one they had last time.
 
 ## Rules that must always hold
 1. I'm never told to offer a part that doesn't fit the customer's vehicle, or that I last said doesn't.
@@ -17,10 +18,15 @@
 8. A stock order never joins a repair or splits one.
 9. The same receipts and returns give the same jobs and trips, in whatever order they're loaded.
 10. Nothing is reported as forgotten unless something bought earlier for that repair, and kept, calls for it.
-    One type calls for another if that one is linked to it, and the pair isn't muted.
+    One type calls for another if that one is linked to it, and the pair isn't muted. "Bought earlier, and kept"
+    is about types: if someone buys a pump, comes back for a gasket and then swaps the pump, the gasket is
+    still forgotten.
 11. A part's `after` counts add up to its `forgotten`.
 12. Muting loses nothing: once it's lifted, every answer is as if it had never been set.
 13. I'm never told to offer a part because of a pair that's muted.
+14. Putting a part first never changes which types are offered, or their order, scores and evidence.
+15. I'm never shown one customer's purchase as another's.
+16. A reminder lists ten parts at most, and none twice.
 
 ## Other rules
 - Anything bought for the same vehicle within a repair's 72 hours is part of it. So wipers bought the
@@ -45,8 +51,9 @@
   Branches and parts are in the database's order for text. Causes, their receipts and mutes go by bytes.
 - A tie between reminders goes to the one with more comebacks, and then by the type's code.
 - A receipt that's dated ahead of the server's clock isn't taken as already bought until that time.
-- A reminder lists the first ten parts that fit, by SKU. With no vehicle, or one that has no
-  fitments, only universal parts fit. A type with no part that fits gives up its place.
+- A reminder lists up to ten parts that fit: the one of its type that the customer last bought for the vehicle,
+  and then the rest by SKU. With no vehicle, or one that has no fitments, only universal parts fit. A type with
+  no part that fits gives up its place, whatever the customer has bought.
 - A catalog item that's sent again replaces the old one. Changing a part's type also changes its past sales.
 - A receipt or a return can't be changed: other contents under its id get 409. To void a receipt, return it.
 - An unknown SKU or part type gets 422, as does a return of what its receipt didn't sell. Returning
