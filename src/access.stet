@@ -225,6 +225,11 @@ JobTotal is tables.Shared { name = "job_total" }
 pub fn job_total() -> sql.Rows<JobTotal> { JobTotal.rows().read_only() }
 pub fn Turn.job_total(self) -> Writable<JobTotal> { JobTotal.rows() }
 
+pub type Purchases {}
+Purchases is tables.Shared { name = "purchase" }
+pub fn purchases() -> sql.Rows<Purchases> { Purchases.rows().read_only() }
+pub fn Turn.purchases(self) -> Writable<Purchases> { Purchases.rows() }
+
 pub type Mutes {}
 Mutes is tables.Shared { name = "mute" }
 pub fn mutes() -> sql.Rows<Mutes> { Mutes.rows().read_only() }

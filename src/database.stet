@@ -201,5 +201,27 @@ pub Migrations is db.Schema {
           primary key (trigger, companion))
         """,
     ),
+
+    // An older build would load receipts and returns without keeping this table up to date.
+    db.step(
+      "create_purchase",
+      """
+        create table purchase (
+          receipt_id text not null,
+          customer text not null,
+          vehicle text not null,
+          sold_at timestamptz not null,
+          part_type text not null,
+          sku text not null,
+          primary key (receipt_id, part_type));
+        insert into purchase
+        select id, customer, vehicle, sold_at, part_type, min(sku collate "C")
+        from receipt join receipt_line on receipt_id = id join part using (sku)
+        where customer is not null and vehicle is not null and returned < quantity
+        group by id, part_type;
+        create index latest_purchases
+          on purchase (customer, vehicle, part_type, sold_at desc, sku collate "C")
+        """,
+    ).block_rollback(),
   ]
 }

@@ -1,5 +1,5 @@
-// Keeps the saved jobs and their counts in step with the receipts, in the transaction that changes
-// those. They depend only on what has been loaded, and never on its order or its batches.
+// Keeps the saved jobs, counts and purchases in step with the receipts, in the transaction that
+// changes those. They depend only on what has been loaded, and never on its order or its batches.
 import sql { Row }
 import server/db { Tx }
 import ./access { Turn }
@@ -7,6 +7,7 @@ import ./exchanges
 import ./history { Entry }
 import ./jobs { Job }
 import ./pairs
+import ./purchases
 
 // Beyond the 72 hours after a change, this many receipts are read at first for each changed one.
 const first_look_ahead = 20
@@ -20,6 +21,8 @@ const max_read_ahead = 20_000
 pub fn relearn(turn: Turn, edit tx: Tx, receipt_ids: [Text]) {
   // What's learned while a pair is muted is what would have been learned anyway.
   claim access.mutes never called
+
+  purchases.refresh(turn, edit tx, receipt_ids)
 
   var changed = Set.of(receipt_ids), look_ahead = first_look_ahead
   changed.add_all(exchanges.rematch(turn, edit tx, changed))

@@ -9,7 +9,13 @@ import server/row
 import ./access
 
 // How many rows of each kind are wrong or missing.
-pub data Mismatches { returned: Int = 0, job_parts: Int = 0, pairs: Int = 0, total: Int = 0 }
+pub data Mismatches {
+  returned: Int = 0,
+  job_parts: Int = 0,
+  pairs: Int = 0,
+  total: Int = 0,
+  purchases: Int = 0,
+}
 
 // Recounts at startup, and then once a day.
 pub fn run_daily() {
@@ -37,6 +43,7 @@ pub fn find_mismatches() -> Mismatches {
     job_parts: wrong_job_parts(),
     pairs: wrong_pairs(),
     total: wrong_total(),
+    purchases: wrong_purchases(),
   }
 }
 
@@ -85,6 +92,20 @@ fn wrong_total() -> Int {
       select count(*), count(*) filter (where cardinality(types) = 1) from {repairs()} repair
       except select jobs, alone from {access.job_total()}
     ) missing
+    """))
+}
+
+fn wrong_purchases() -> Int {
+  row.required(db.one<Int>("""
+    select count(*) from {access.purchases()} full join (
+      select receipt_id, customer, vehicle, sold_at, part_type, min(sku collate "C") as sku
+      from {access.receipt_lines()} join {access.parts()} using (sku)
+      join {access.receipts()} on receipt.id = receipt_id
+      where returned < quantity and customer is not null and vehicle is not null
+      group by receipt_id, customer, vehicle, sold_at, part_type
+    ) fresh using (receipt_id, part_type)
+    where (purchase.customer, purchase.vehicle, purchase.sold_at, purchase.sku) is distinct from
+      (fresh.customer, fresh.vehicle, fresh.sold_at, fresh.sku)
     """))
 }
 

@@ -28,15 +28,23 @@ const slips: List<(Sql, Mismatches)> = [
   ("update job_total set jobs = 3", Mismatches { total: 1 }),
   ("update job_total set alone = 0", Mismatches { total: 1 }),
   ("delete from job where id = 'c'", Mismatches { job_parts: 1, pairs: 1, total: 1 }),
-  ("update part set part_type = 'hose' where sku = 'belt-1'", Mismatches { job_parts: 2 }),
+  (
+    "update part set part_type = 'hose' where sku = 'belt-1'",
+    Mismatches { job_parts: 2, purchases: 2 },
+  ),
   ("insert into receipt_line values ('c', 'hose-1', 1, 1)", Mismatches { returned: 1 }),
   (
     """
       with given as (insert into return_line values ('r', 'b', 'gasket-1', 1))
       update receipt_line set returned = 1 where sku = 'gasket-1'
       """,
-    Mismatches { job_parts: 1 },
+    Mismatches { job_parts: 1, purchases: 1 },
   ),
+  ("update purchase set customer = 'ann'", Mismatches { purchases: 1 }),
+  ("update purchase set vehicle = 'f150'", Mismatches { purchases: 3 }),
+  ("update purchase set sold_at = sold_at + interval '1s'", Mismatches { purchases: 3 }),
+  ("update purchase set sku = 'belt-1'", Mismatches { purchases: 2 }),
+  ("delete from purchase where receipt_id = 'c'", Mismatches { purchases: 1 }),
 ]
 
 test "a recount finds each kind of slip" {
