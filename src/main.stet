@@ -5,6 +5,7 @@
 // exchanges.stet finds replacements and learning.stet regroups the sales, both by the rules in
 // jobs.stet, and pairs.stet updates the counts. reminders.stet picks from those by the rules in
 // ranking.stet, and reports.stet reads the jobs. Both leave out the pairs that mutes.stet saves.
+// purchases.stet keeps what each customer bought, for the part that a reminder lists first.
 // recount.stet checks the counts in the background, and upgrade.stet relearns an earlier release's
 // history at startup.
 

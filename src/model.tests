@@ -177,7 +177,7 @@ fn Store.score(self, jobs: [Map<Text, Int>], one: Str, other: Str) -> Int {
   }
 }
 
-data Offer is Json { sku: Text }
+data Offer is Json { sku: Text, last_bought: Text? = none }
 data Reminder is Json { part_type: Text, because_of: Text, score: Int, parts: List<Offer> }
 
 fn Store.is_known_to_fit(self, part: Part, vehicle: Text?) -> Bool {
@@ -192,6 +192,41 @@ fn Store.offers(self, part_type: Str, vehicle: Text?) -> List<Offer> {
     .filter(part => part.part_type == part_type and @is_known_to_fit(part, vehicle))
     .sorted_by(part => part.sku[..])
     .map(part => Offer { sku: part.sku })
+}
+
+fn Store.kept_units(self, receipt: Receipt, sku: Str) -> Int {
+  given_back =
+    @returns.filter(refund => refund.receipt == receipt.id).flat_map(refund => refund.lines)
+  receipt.lines.filter(line => line.sku == sku).sum(line => line.quantity)
+    - given_back.filter(line => line.sku == sku).sum(line => line.quantity)
+}
+
+fn Store.last_bought(self, part_type: Str, sale: Receipt) -> Offer? {
+  if sale.customer is none or sale.vehicle is none { return none }
+  var bought = List<(Moment, Text)>()
+  for receipt in @receipts {
+    if receipt.customer != sale.customer or receipt.vehicle != sale.vehicle { continue }
+    if receipt.sold_at > sale.sold_at { continue }
+    for line in receipt.lines {
+      if @parts[line.sku].part_type == part_type and @kept_units(receipt, line.sku) > 0 {
+        bought.push((receipt.sold_at, line.sku))
+      }
+    }
+  }
+
+  (sold_at, sku) = try bought.min_by(each => (-each.0.micros(), each.1[..]))
+  Offer { sku, last_bought: "{sold_at}".first_bytes(10) }
+}
+
+fn Store.listed(self, part_type: Str, sale: Receipt) -> List<Offer> {
+  var offers = @offers(part_type, sale.vehicle)
+  if @last_bought(part_type, sale) is some(last)
+      and offers.find_where(offer => offer.sku == last.sku) is some(place) {
+    _ = offers.remove(place)
+    offers.insert(0, last)
+  }
+
+  offers.first_items(10)
 }
 
 // The types in a sale, and those of the repair that it would join.
@@ -213,7 +248,7 @@ fn Store.reminders(self, jobs: [Map<Text, Int>], sale: Receipt) -> List<Reminder
       part_type: other,
       because_of: one,
       score: @score(jobs, one, other),
-      parts: @offers(other, sale.vehicle),
+      parts: @listed(other, sale),
     }
 
     if reminder.score >= 100 and not reminder.parts.is_empty() {

@@ -1,6 +1,7 @@
 // What counter staff ask for during a sale.
 import json { Json }
 import sql { Row }
+import time { Date }
 import server/db { Tx }
 import server/http { SignedIn }
 import server/row
@@ -9,6 +10,7 @@ import ./access
 import ./history
 import ./inputs { Code }
 import ./pairs
+import ./purchases
 import ./ranking { Candidate, Evidence }
 
 pub fn add_routes(edit router: http.Router<access.Bearer>) {
@@ -21,13 +23,20 @@ type Skus = List<Code> where 1 <= it.size <= 1000
 data Basket is http.Query { sku: Skus, vehicle: Code?, customer: Code? }
 
 // A part comes with the catalog's reason for offering it, so that a slip in the SQL can be caught.
-data Part is Row {
+data Part {
   sku: Text,
   name: Text,
   part_type: Text = "",
   is_universal: Bool = false,
   listed_for: Text?,         // The vehicle in the fitment that found it.
   misfits: List<Text> = [],  // The vehicles that it was last said not to fit.
+  last_bought: Date? = none,
+  bought_by: Text? = none,  // The customer on that purchase.
+}
+
+Part is Row {
+  skip last_bought
+  skip bought_by
 }
 
 Part is Json {
@@ -35,6 +44,7 @@ Part is Json {
   skip is_universal
   skip listed_for
   skip misfits
+  skip bought_by
 }
 
 fn Part.fits(self, vehicle: Text?) -> Bool {
@@ -81,7 +91,7 @@ fn remind(_: SignedIn<access.Bearer>, edit tx: Tx, basket: Basket) -> Reminders 
   }
 
   claim if succeeds {
-    any reminders_for(_, _, _) returned found { result == found }
+    any reminders_for(_, _, _, _) returned found { result == found }
   }
 
   // None has the type of a SKU in the basket, or of a part that was kept from the open repair.
@@ -105,10 +115,10 @@ fn remind(_: SignedIn<access.Bearer>, edit tx: Tx, basket: Basket) -> Reminders 
 
   in_basket = types_of(basket.sku, look_up(edit tx, basket.sku))
   types = in_basket.union(already_bought(edit tx, basket))
-  reminders_for(edit tx, types, basket.vehicle)
+  reminders_for(edit tx, types, basket.vehicle, basket.customer)
 }
 
-fn reminders_for(edit tx: Tx, types: Set<Text>, vehicle: Text?) -> Reminders {
+fn reminders_for(edit tx: Tx, types: Set<Text>, vehicle: Text?, customer: Text?) -> Reminders {
   claim if succeeds { result.reminders.size <= 3 }
   claim if succeeds {
     every reminder in result.reminders {
@@ -143,7 +153,7 @@ fn reminders_for(edit tx: Tx, types: Set<Text>, vehicle: Text?) -> Reminders {
       reminder.shows(best[index]) and reminder.suits(vehicle)
     }
 
-    reminders.push(reminder_for(edit tx, chosen, vehicle))
+    reminders.push(reminder_for(edit tx, chosen, vehicle, customer))
   }
 
   Reminders { reminders }
@@ -212,20 +222,35 @@ fn fitting_types(edit tx: Tx, vehicle: Text?, types: [Text]) -> Set<Text> {
     """))
 }
 
-fn reminder_for(edit tx: Tx, chosen: Candidate, vehicle: Text?) -> Reminder {
+fn reminder_for(edit tx: Tx, chosen: Candidate, vehicle: Text?, customer: Text?) -> Reminder {
   claim if succeeds { result.shows(chosen) and result.suits(vehicle) }
 
   part_type = chosen.companion
   name =
     row.required(tx.one<Text>("select name from {access.part_types()} where code = {part_type}"))
-  parts = tx.all<Part>("""
+  by_sku = tx.all<Part>("""
     select * from {parts_that_fit(vehicle)} fitting where part_type = {part_type}
     order by sku limit {max_parts_shown}
     """)
+  parts = put_first(last_bought_part(edit tx, part_type, vehicle, customer), by_sku)
   if parts.is_empty() or parts.any(part => part.part_type != part_type or not part.fits(vehicle)) {
-    panic("a chosen type has parts that fit, and the query finds only those")
+    panic("a chosen type has parts that fit, and the queries find only those")
   }
 
   evidence = chosen.evidence
   Reminder { part_type, name, because_of: chosen.trigger, score: evidence.score(), evidence, parts }
+}
+
+// Having bought a part doesn't show that it fits. If the last one doesn't, there's none to offer,
+// since an older purchase isn't the one that they had last time.
+fn last_bought_part(edit tx: Tx, part_type: Text, vehicle: Text?, customer: Text?) -> Part? {
+  purchase = try purchases.latest(edit tx, try customer, try vehicle, part_type, Clock.now())
+  part =
+    try tx.one<Part>("select * from {parts_that_fit(vehicle)} fitting where sku = {purchase.sku}")
+  Part { ..part, last_bought: time.date(purchase.sold_at), bought_by: purchase.customer }
+}
+
+fn put_first(preferred: Part?, parts: [Part]) -> List<Part> {
+  first = preferred else return parts
+  [first] + parts.filter(part => part.sku != first.sku).first_items(max_parts_shown - 1)
 }

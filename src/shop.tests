@@ -172,6 +172,18 @@ pub fn suggested(query: Str) -> Text {
   parts.map(part => reply.text_at("{part}.sku")).join(" ")
 }
 
+// Each reminder's parts, with any `last_bought`, as in "C1 C2, G12 (2026-03-02) G01".
+pub fn listed(query: Str) -> Text {
+  reply = admin().get("/reminders?{query}")
+  lists = items(reply, "reminders").map(reminder => items(reply, "{reminder}.parts").map(part => {
+    sku = reply.text_at("{part}.sku")
+    if not reply.json_at(part).contains("last_bought") { return sku }
+    "{sku} ({reply.text_at("{part}.last_bought")})"
+  }))
+
+  lists.map(parts => parts.join(" ")).join(", ")
+}
+
 // The receipts and the parts of a receipt's job, as in "a b pump:1 gasket:2".
 pub fn job_of(receipt_id: Str) -> Text {
   job = admin().get("/job?receipt={receipt_id}")

@@ -1,0 +1,146 @@
+// The owner's cases for the part that a customer last bought, which each start from one store.
+import json
+import keys
+import time
+import server/scenarios
+import ./shop { Fitment, Part, Receipt, admin, give_back, listed, load }
+
+with scenarios
+with Keys, keys.KeyChecks = shop.test_keys()
+
+const for_cy: Str = "sku=P1&vehicle=civic&customer=cy"
+const by_sku: Str = "C1 C2, G01 G02 G03 G04 G05 G06 G07 G08 G09 G10"
+const g12_first: Str = "C1 C2, G12 (2026-03-02) G01 G02 G03 G04 G05 G06 G07 G08 G09"
+
+// A receipt of cy's for the civic, at north, at 09:00 UTC.
+fn sale(id: Str, day: Str, skus: Str) -> Receipt {
+  sold_at = time.parse("{day}T09:00:00Z") else panic("it's a date")
+  Receipt { id, customer: "cy", vehicle: "civic", sold_at, lines: shop.lines(skus) }
+}
+
+// Loads a receipt of cy's at south, with its time exactly as it's written here.
+fn buy_at_south(sold_at: Str, skus: Str) {
+  sent = json.object()
+    .put("id", sold_at)
+    .put("branch", "south")
+    .put("customer", "cy")
+    .put("vehicle", "civic")
+    .put("sold_at", sold_at)
+    .put("lines", shop.lines(skus))
+    .finish()
+  expect admin().post("/receipts", `{"receipts":[` + sent + "]}").status() == 200
+}
+
+fn with_store(scene: fn()) {
+  shop.with_server(() => {
+    types = ["pump", "wiper", "bulb", "gasket", "coolant"]
+    load("part_types", types.map(code => shop.PartType { code, name: code }))
+    var parts = List.filled_by(12, i => Part { sku: "G{(i + 1).zero_pad(2)}", part_type: "gasket" })
+    for (sku, part_type) in [("P1", "pump"), ("W1", "wiper"), ("B1", "bulb")] {
+      parts.push(Part { sku, part_type })
+    }
+
+    load("parts", parts)
+    load("parts", ["C1", "C2"].map(sku => Part { sku, part_type: "coolant", is_universal: true }))
+    for vehicle in ["civic", "golf"] {
+      load("fitments", parts.map(part => Fitment { sku: part.sku, vehicle }))
+    }
+
+    load("receipts", List.filled_by(120, i => {
+      skus = if i < 20 { "P1 G01 C1" } else { "W1 B1" }
+      Receipt { ..sale("w{i}", "2026-01-05", skus), customer: none }
+    }))
+
+    load("receipts", [sale("first", "2026-03-02", "G12")])
+    scene()
+    reply = admin().get("/reminders?{for_cy}")
+    expect shop.items(reply, "reminders").map(each => reply.int_at("{each}.score")) == [1000, 1000]
+  })
+}
+
+test "case 1: the customer's gasket comes first, though it isn't among the first ten" {
+  with_store(() => {
+    expect listed(for_cy) == g12_first
+    expect admin().get("/reminders?{for_cy}").json_at("reminders.1.parts.0")
+      == `{"sku":"G12","name":"A part","last_bought":"2026-03-02"}`
+  })
+}
+
+test "case 2: with no customer, another customer or another vehicle, the parts go by SKU" {
+  with_store(() => {
+    expect listed("sku=P1&vehicle=civic") == by_sku
+    expect listed("sku=P1&vehicle=civic&customer=di") == by_sku
+    expect listed("sku=P1&vehicle=golf&customer=cy") == by_sku
+  })
+}
+
+test "case 3: the latest purchase at any branch wins, with its date in UTC" {
+  with_store(() => {
+    buy_at_south("2026-06-01T22:00:00-05:00", "G05 C2")
+    load("receipts", [sale("late", "2026-04-01", "G11")])
+    expect listed(for_cy)
+      == "C2 (2026-06-02) C1, G05 (2026-06-02) G01 G02 G03 G04 G06 G07 G08 G09 G10"
+  })
+}
+
+test "case 4: a purchase counts until its last unit is returned" {
+  with_store(() => {
+    load("receipts", [sale("a", "2026-06-01", "G05 G05")])
+    load("returns", [give_back("r", "a", "G05")])
+    expect listed(for_cy) == "C1 C2, G05 (2026-06-01) G01 G02 G03 G04 G06 G07 G08 G09 G10"
+    load("returns", [give_back("s", "a", "G05")])
+    expect listed(for_cy) == g12_first
+  })
+}
+
+test "case 5: of two gaskets on one receipt, the first by SKU wins" {
+  with_store(() => {
+    load("receipts", [sale("a", "2026-06-01", "G11 G07")])
+    expect listed(for_cy) == "C1 C2, G07 (2026-06-01) G01 G02 G03 G04 G05 G06 G08 G09 G10"
+  })
+}
+
+test "case 6: a receipt with no vehicle, or from the future, doesn't count" {
+  with_store(() => {
+    load("receipts", [
+      Receipt { ..sale("a", "2026-06-01", "G11 C2"), vehicle: none },
+      sale("b", "2099-01-01", "G10"),
+    ])
+    expect listed(for_cy) == g12_first
+    expect listed("sku=P1&customer=cy") == "C1 C2"
+  })
+}
+
+test "case 7: a part goes by the type that it has now" {
+  with_store(() => {
+    load("receipts", [sale("a", "2026-06-01", "G05")])
+    load("parts", [Part { sku: "G05", part_type: "wiper" }])
+    expect listed(for_cy) == "C1 C2, G12 (2026-03-02) G01 G02 G03 G04 G06 G07 G08 G09 G10"
+  })
+}
+
+test "a part that was said not to fit isn't offered, and no older one is shown as the last" {
+  with_store(() => {
+    load("receipts", [sale("a", "2026-06-01", "G11 C2")])
+    load("fitments", ["G11", "C2"].map(sku => Fitment { sku, vehicle: "civic", fits: false }))
+    expect listed(for_cy) == "C1, G01 G02 G03 G04 G05 G06 G07 G08 G09 G10"
+
+    load("fitments", ["G11", "C2"].map(sku => Fitment { sku, vehicle: "civic" }))
+    load("fitments", ["G11", "C2"].map(sku => Fitment { sku, vehicle: "golf", fits: false }))
+    expect listed(for_cy)
+      == "C2 (2026-06-01) C1, G11 (2026-06-01) G01 G02 G03 G04 G05 G06 G07 G08 G09"
+  })
+}
+
+test "buying a part for a vehicle doesn't make it fit" {
+  with_store(() => {
+    load("parts", [Part { sku: "G13", part_type: "gasket" }])
+    load("fitments", [Fitment { sku: "G13", vehicle: "golf" }])
+    load("receipts", [
+      sale("a", "2026-06-01", "G13"),
+      Receipt { ..sale("b", "2026-06-01", "G13"), vehicle: "mini" },
+    ])
+    expect listed(for_cy) == by_sku
+    expect listed("sku=P1&vehicle=mini&customer=cy") == "C1 C2"
+  })
+}
