@@ -1,6 +1,7 @@
 // The owner's cases for the part that a customer last bought, which each start from one store.
 import json
 import keys
+import tasks
 import time
 import server/scenarios
 import ./shop { Fitment, Part, Receipt, admin, give_back, listed, load }
@@ -142,5 +143,55 @@ test "buying a part for a vehicle doesn't make it fit" {
     ])
     expect listed(for_cy) == by_sku
     expect listed("sku=P1&vehicle=mini&customer=cy") == "C1 C2"
+  })
+}
+
+test "a tie between receipts goes to the first SKU, whatever their ids and order of loading" {
+  (one, other) = each(("G11", "G07"), ("G07", "G11"))
+  with_store(() => {
+    load("receipts", [sale("a", "2026-06-01", one)])
+    load("receipts", [sale("b", "2026-06-01", other)])
+    expect listed(for_cy) == "C1 C2, G07 (2026-06-01) G01 G02 G03 G04 G05 G06 G08 G09 G10"
+  })
+}
+
+test "a purchase may be on a stock order, or of any age" {
+  with_store(() => {
+    load("receipts", [sale("order", "2026-06-01", "G11 {shop.load_other_types(50)}")])
+    buy_at_south("0001-01-01T00:30:00+01:00", "C2")
+    expect listed(for_cy)
+      == "C2 (0000-12-31) C1, G11 (2026-06-01) G01 G02 G03 G04 G05 G06 G07 G08 G09"
+  })
+}
+
+test "a receipt has to name the vehicle itself, even if its job does" {
+  with_store(() => {
+    load("receipts", [Receipt { ..sale("a", "2026-03-03", "G11"), vehicle: none }])
+    expect shop.job_of("a") == "first a gasket:1"
+    expect listed(for_cy) == g12_first
+  })
+}
+
+test "a receipt that's dated ahead counts once its time comes" {
+  with_store(() => {
+    load("receipts", [Receipt { ..sale("a", "2027-03-01", "G11"), sold_at: Clock.now() + 1m }])
+    expect listed(for_cy) == g12_first
+
+    // Until its repair is over, the gasket counts as in the basket.
+    scenarios.move_clock(73h)
+    expect listed(for_cy) == "C1 C2, G11 (2027-03-01) G01 G02 G03 G04 G05 G06 G07 G08 G09"
+  })
+}
+
+test "customers who are served at the same time each see their own purchase" {
+  with_store(() => {
+    _ = tasks.map_index(12, i => {
+      (sku, day) = ("G{(i + 1).zero_pad(2)}", "2026-07-{(i + 1).zero_pad(2)}")
+      load("receipts", [Receipt { ..sale("r{i}", day, sku), customer: "cy{i}" }])
+      expect listed("{for_cy}{i}").starts_with("C1 C2, {sku} ({day}) G")
+    })
+
+    expect listed(for_cy) == g12_first
+    expect listed("sku=P1&vehicle=civic&customer=CY") == by_sku
   })
 }

@@ -742,6 +742,70 @@ test "after each change to the mutes the answers are the model's, and lifting th
   })
 }
 
+// Three regulars buy from thirty gaskets, often at the same moment, and sometimes in the future.
+test "after each change to what regulars have bought, the parts are listed as in the model" {
+  set_time_limit(5m)
+  var rng = random.new(each(1, 2))
+  shop.with_catalog(() => {
+    var store = new_store()
+    load_other_repairs(edit store)
+    store.receipts += List.filled_by(
+      20,
+      i => shop.receipt("p{i}", "p{i}", 9h, "pump-1 gasket-1 belt-1"),
+    )
+    load("receipts", store.receipts)
+    skus = List.filled_by(30, i => "{if i % 2 == 0 { "g" } else { "G" }}{i}")
+    for sku in skus {
+      store.put_part(Part { sku, part_type: "gasket", is_universal: true })
+    }
+
+    var promoted = 0, withheld = 0
+    for _ in 0..30 {
+      id = store.receipts.size
+      sales = List.filled_by(3, i => Receipt {
+        ..random_receipt(edit rng, id + i),
+        customer: "c{i}",
+        sold_at: first_day + 240h * (1 - rng.below(8)),
+        lines: List.filled_by(3, _ => shop.Line {
+          sku: skus[rng.below(skus.size)],
+          quantity: 1 + rng.below(2),
+        }),
+      })
+
+      store.receipts.extend(sales)
+      load("receipts", sales)
+      store.returns.push(random_return(edit rng, sales[rng.below(3)]))
+      load("returns", store.returns.last_items(2))
+      part_type = if rng.below(4) == 0 { "belt" } else { "gasket" }
+      store.put_part(Part {
+        sku: skus[rng.below(skus.size)],
+        part_type,
+        is_universal: rng.below(6) > 0,
+      })
+
+      store.put_fitment(shop.Fitment {
+        sku: skus[rng.below(skus.size)],
+        vehicle: "f150",
+        fits: rng.below(2) == 0,
+      })
+
+      jobs = store.jobs()
+      for sale in sales.map(each => sale_now("pump-1", each.vehicle, each.customer)) {
+        expect given_reminders(sale) == store.reminders(jobs, sale)
+        expect store.reminders(jobs, sale).any(each => each.part_type == "gasket")
+        last = store.last_bought("gasket", sale) else continue
+        match store.offers("gasket", sale.vehicle).find_where(offer => offer.sku == last.sku) {
+          some(place) => if place >= 10 { promoted += 1 }
+          none => withheld += 1
+        }
+      }
+    }
+
+    // The last gasket has sometimes to be beyond the first ten, and sometimes not to fit.
+    expect promoted > 0 and withheld > 0
+  })
+}
+
 // A garage buys every 30 hours, so its jobs have three receipts each.
 fn garage_receipt(number: Int) -> Receipt {
   kits = ["pump-1 hose-3", "gasket-1 hose-3", "belt-1 hose-3", "hose-3"]

@@ -78,3 +78,14 @@ test "an upgrade that's killed between two batches is finished at the next start
     expect_new_answers()
   })
 }
+
+test "purchases that an earlier release loaded come first without being sent again" {
+  with_old_database(() => {
+    scenarios.start([])
+    expect_new_answers()
+    shop.load("parts", [shop.Part { sku: "any", part_type: "pump", is_universal: true }])
+    shop.load("fitments", [shop.Fitment { sku: "pump", vehicle: "civic" }])
+    expect shop.listed("sku=gasket&vehicle=civic&customer=ann") == "pump (2027-01-05) any"
+    expect shop.listed("sku=gasket&vehicle=civic&customer=bo") == "pump (2027-01-04) any"
+  })
+}
