@@ -43,6 +43,10 @@ def busy_account():
     ]
     with timed("100,000 receipts of one customer"):
         load("receipts", sales)
+    with timed("100 reminders for them, each with three parts that they've bought"):
+        for kit in list(range(2, 22)) * 5:
+            given = shop.call(f"/reminders?sku=main{kit}.0&vehicle=v0&customer=garage")["reminders"]
+            assert ["last_bought" in each["parts"][0] for each in given] == [True] * 3, given
     with timed("returning their first"):
         load("returns", [{"id": "g0", "receipt": "g0", "lines": sales[0]["lines"]}])
     with timed("returning 1,000 from all over their history"):
