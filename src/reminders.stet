@@ -77,6 +77,22 @@ spec fn Reminder.suits(self, vehicle: Text?) -> Bool {
   }
 }
 
+// It has ten parts at most, and none twice.
+spec fn is_short_list(parts: [Part]) -> Bool {
+  parts.size <= 10 and every later in 0..parts.size {
+    every earlier in 0..later { parts[earlier].sku != parts[later].sku }
+  }
+}
+
+// Only its first part can have a date, and only for the customer who bought it, with a vehicle.
+spec fn Reminder.is_for(self, vehicle: Text?, customer: Text?) -> Bool {
+  every index, part in @parts {
+    if part.last_bought is not none {
+      index == 0 and vehicle is not none and customer is not none and part.bought_by == customer
+    }
+  }
+}
+
 spec fn Reminder.shows(self, chosen: Candidate) -> Bool {
   @part_type == chosen.companion
     and @because_of == chosen.trigger
@@ -88,6 +104,12 @@ fn remind(_: SignedIn<access.Bearer>, edit tx: Tx, basket: Basket) -> Reminders 
   claim if succeeds { result.reminders.size <= 3 }
   claim if succeeds {
     result.reminders.all(reminder => reminder.suits(basket.vehicle))
+  }
+
+  claim if succeeds {
+    every reminder in result.reminders {
+      is_short_list(reminder.parts) and reminder.is_for(basket.vehicle, basket.customer)
+    }
   }
 
   claim if succeeds {
@@ -126,6 +148,12 @@ fn reminders_for(edit tx: Tx, types: Set<Text>, vehicle: Text?, customer: Text?)
     }
   }
 
+  claim if succeeds {
+    every reminder in result.reminders {
+      is_short_list(reminder.parts) and reminder.is_for(vehicle, customer)
+    }
+  }
+
   // The reply has just what was chosen, in its order, so what's proved of `choose` holds of it.
   claim if succeeds {
     any ranking.choose(_, _, _) returned chosen {
@@ -143,6 +171,9 @@ fn reminders_for(edit tx: Tx, types: Set<Text>, vehicle: Text?, customer: Text?)
       and any fitting_types(_, named, _) returned found { allowed == found and named == vehicle }
   }
 
+  // No purchase is read until the types have been chosen.
+  claim before ranking.choose(_, _, _) { access.purchases never called }
+
   candidates = pairs.candidates(edit tx, types.keys())
   fitting = fitting_types(edit tx, vehicle, candidates.map(candidate => candidate.companion))
   best = ranking.choose(candidates, types, fitting)
@@ -150,7 +181,10 @@ fn reminders_for(edit tx: Tx, types: Set<Text>, vehicle: Text?, customer: Text?)
   for done, chosen in best {
     invariant reminders.size == done
     invariant every index, reminder in reminders {
-      reminder.shows(best[index]) and reminder.suits(vehicle)
+      reminder.shows(best[index])
+        and reminder.suits(vehicle)
+        and is_short_list(reminder.parts)
+        and reminder.is_for(vehicle, customer)
     }
 
     reminders.push(reminder_for(edit tx, chosen, vehicle, customer))
@@ -224,14 +258,14 @@ fn fitting_types(edit tx: Tx, vehicle: Text?, types: [Text]) -> Set<Text> {
 
 fn reminder_for(edit tx: Tx, chosen: Candidate, vehicle: Text?, customer: Text?) -> Reminder {
   claim if succeeds { result.shows(chosen) and result.suits(vehicle) }
+  claim if succeeds {
+    is_short_list(result.parts) and result.is_for(vehicle, customer)
+  }
 
   part_type = chosen.companion
   name =
     row.required(tx.one<Text>("select name from {access.part_types()} where code = {part_type}"))
-  by_sku = tx.all<Part>("""
-    select * from {parts_that_fit(vehicle)} fitting where part_type = {part_type}
-    order by sku limit {max_parts_shown}
-    """)
+  by_sku = first_parts_by_sku(edit tx, part_type, vehicle)
   parts = put_first(last_bought_part(edit tx, part_type, vehicle, customer), by_sku)
   if parts.is_empty() or parts.any(part => part.part_type != part_type or not part.fits(vehicle)) {
     panic("a chosen type has parts that fit, and the queries find only those")
@@ -241,9 +275,48 @@ fn reminder_for(edit tx: Tx, chosen: Candidate, vehicle: Text?, customer: Text?)
   Reminder { part_type, name, because_of: chosen.trigger, score: evidence.score(), evidence, parts }
 }
 
+fn first_parts_by_sku(edit tx: Tx, part_type: Text, vehicle: Text?) -> List<Part> {
+  claim if succeeds {
+    is_short_list(result) and result.all(part => part.last_bought is none)
+  }
+
+  parts = tx.all<Part>("""
+    select * from {parts_that_fit(vehicle)} fitting where part_type = {part_type}
+    order by sku limit {max_parts_shown}
+    """)
+  if not can_be_listed(parts) or parts.any(part => part.last_bought is not none) {
+    panic("the query has a limit, finds each part once, and reads no purchases")
+  }
+
+  parts
+}
+
+fn can_be_listed(parts: [Part]) -> Bool {
+  claim result == is_short_list(parts)
+
+  for done, part in parts {
+    invariant every later in 0..done {
+      every earlier in 0..later { parts[earlier].sku != parts[later].sku }
+    }
+
+    if parts[..done].any(earlier => earlier.sku == part.sku) { return false }
+  }
+
+  parts.size <= max_parts_shown
+}
+
 // Having bought a part doesn't show that it fits. If the last one doesn't, there's none to offer,
 // since an older purchase isn't the one that they had last time.
 fn last_bought_part(edit tx: Tx, part_type: Text, vehicle: Text?, customer: Text?) -> Part? {
+  claim if succeeds and result is some(found) {
+    any purchases.latest(_, _, _, _, _) returned some(bought) {
+      bought.customer == customer
+        and bought.vehicle == vehicle
+        and found.bought_by == bought.customer
+        and found.last_bought == time.date(bought.sold_at)
+    }
+  }
+
   purchase = try purchases.latest(edit tx, try customer, try vehicle, part_type, Clock.now())
   part =
     try tx.one<Part>("select * from {parts_that_fit(vehicle)} fitting where sku = {purchase.sku}")
@@ -251,6 +324,9 @@ fn last_bought_part(edit tx: Tx, part_type: Text, vehicle: Text?, customer: Text
 }
 
 fn put_first(preferred: Part?, parts: [Part]) -> List<Part> {
+  claim if is_short_list(parts) { is_short_list(result) }
+  claim if preferred is some(part) { result.first() == part } else { result == parts }
+
   first = preferred else return parts
   [first] + parts.filter(part => part.sku != first.sku).first_items(max_parts_shown - 1)
 }
