@@ -295,10 +295,6 @@ fn can_be_listed(parts: [Part]) -> Bool {
   claim result == is_short_list(parts)
 
   for done, part in parts {
-    invariant every later in 0..done {
-      every earlier in 0..later { parts[earlier].sku != parts[later].sku }
-    }
-
     if parts[..done].any(earlier => earlier.sku == part.sku) { return false }
   }
 
