@@ -54,6 +54,7 @@
 - A reminder lists up to ten parts that fit: the one of its type that the customer last bought for the vehicle,
   and then the rest by SKU. With no vehicle, or one that has no fitments, only universal parts fit. A type with
   no part that fits gives up its place, whatever the customer has bought.
+- A receipt from before the year 0000 in UTC has a `last_bought` of 0000-01-01.
 - A catalog item that's sent again replaces the old one. Changing a part's type also changes its past sales.
 - A receipt or a return can't be changed: other contents under its id get 409. To void a receipt, return it.
 - An unknown SKU or part type gets 422, as does a return of what its receipt didn't sell. Returning
