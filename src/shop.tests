@@ -102,6 +102,12 @@ pub fn load_other_types(count: Size) -> Text {
   codes.join(" ")
 }
 
+// Adds a type for each word, with one universal part of the same code.
+pub fn load_universal_parts(codes: Str) {
+  load("part_types", codes.words().map(code => PartType { code, name: code }))
+  load("parts", codes.words().map(code => Part { sku: code, part_type: code, is_universal: true }))
+}
+
 pub fn with_catalog(scene: fn()) {
   with_server(() => {
     load_catalog()
@@ -138,6 +144,28 @@ pub fn load_links(kit: Str, unrelated: Str) {
     i => receipt("link{i}", "link{i}", 0s, if i < 10 { kit } else { unrelated }),
   )
   load("receipts", sales.map(sale => Receipt { ..sale, branch: "depot" }))
+}
+
+// On 2026-01-05, twenty walk-ins each bought a pump and a gasket, and 200 a wiper and a bulb.
+pub fn with_walk_ins(scene: fn()) {
+  with_server(() => {
+    load_universal_parts("pump gasket wiper bulb")
+    load("receipts", List.filled_by(220, i => Receipt {
+      id: "walk-in{i}",
+      customer: none,
+      vehicle: none,
+      sold_at: Moment.from_seconds(1_767_603_600),
+      lines: lines(if i < 20 { "pump gasket" } else { "wiper bulb" }),
+    }))
+
+    scene()
+  })
+}
+
+// A sale at south that names no vehicle, `after` 2026-03-02 09:00.
+pub fn cy_buys(id: Str, after: Duration, skus: Str) -> Receipt {
+  sold_at = Moment.from_seconds(1_772_442_000) + after
+  Receipt { id, branch: "south", customer: "cy", vehicle: none, sold_at, lines: lines(skus) }
 }
 
 pub data Return is Json { id: Text, receipt: Text, lines: List<Line> }

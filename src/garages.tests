@@ -1,0 +1,114 @@
+// Garages that name no vehicle, so that one job can have the parts for several cars.
+import keys
+import random { Rng }
+import server/scenarios
+import ./shop { Receipt, admin, cy_buys, give_back, load, report, suggested, with_walk_ins }
+
+with scenarios
+with Keys, keys.KeyChecks = shop.test_keys()
+
+// Whether a receipt's job is a repair, and its receipts, as in `true ["a","b"]`.
+fn judged(receipt_id: Str) -> Text {
+  job = admin().get("/job?receipt={receipt_id}")
+  "{job.json_at("is_repair")} {job.json_at("receipts")}"
+}
+
+// A walk-in's first reminder for a pump, with its score and the number of all jobs.
+fn pump_reminder() -> Text {
+  reply = admin().get("/reminders?sku=pump")
+  ["part_type", "score", "evidence.all_jobs"].map(at => reply.json_at("reminders.0.{at}")).join(" ")
+}
+
+test "a fourth receipt with no vehicle ends a repair, until it's returned in full" {
+  with_walk_ins(() => {
+    load("receipts", [
+      cy_buys("a", 0h, "pump"),
+      cy_buys("b", 6h, "gasket"),
+      cy_buys("c", 12h, "wiper"),
+    ])
+    expect report("") == "south: gasket 1/1" and pump_reminder() == `"gasket" 1095 221`
+
+    load("receipts", [cy_buys("d", 18h, "wiper")])
+    expect judged("a") == `false ["a","b","c","d"]`
+    expect report("") == "" and pump_reminder() == `"gasket" 1000 220`
+
+    load("returns", [give_back("r", "d", "wiper")])
+    expect judged("a") == `true ["a","b","c"]`
+    expect report("") == "south: gasket 1/1" and pump_reminder() == `"gasket" 1095 221`
+  })
+}
+
+// The first `named` of them are for a civic.
+fn five_receipts(named: Int) -> List<Receipt> {
+  skus = ["pump", "gasket", "wiper", "wiper", "wiper"]
+  List.filled_by(5, i => Receipt {
+    ..cy_buys("{i}", 6h * i, skus[i]),
+    vehicle: if i < named { "civic" } else { none },
+  })
+}
+
+test "five receipts that name their vehicle are a repair" {
+  with_walk_ins(() => {
+    load("receipts", five_receipts(named: 5))
+    expect judged("0") == `true ["0","1","2","3","4"]` and report("") == "south: gasket 1/1"
+  })
+}
+
+test "receipts that name no vehicle count even if their job has one" {
+  sales = five_receipts(named: 1)
+  with_walk_ins(() => {
+    load("receipts", sales[..4])
+    expect judged("0") == `true ["0","1","2","3"]` and report("") == "south: gasket 1/1"
+    load("receipts", sales[4..])
+    expect judged("0") == `false ["0","1","2","3","4"]` and report("") == ""
+  })
+}
+
+fn bought_ago(id: Str, ago: Duration, sku: Str) -> Receipt {
+  Receipt { ..cy_buys(id, 0h, sku), sold_at: Clock.now() - ago }
+}
+
+test "what's on four receipts with no vehicle isn't taken as already bought" {
+  with_walk_ins(() => {
+    load("receipts", [
+      bought_ago("a", 5h, "gasket"),
+      bought_ago("b", 4h, "wiper"),
+      bought_ago("c", 3h, "wiper"),
+    ])
+    expect suggested("sku=pump&customer=cy") == "bulb"
+    load("receipts", [bought_ago("d", 2h, "wiper")])
+    expect suggested("sku=pump&customer=cy") == "gasket"
+  })
+}
+
+const repair_count = 50
+
+// One repair, with nothing forgotten. Towels go on a fifth of the receipts, whatever the repair.
+fn one_repair(edit rng: Rng, id: Str, after: Duration, customer: Text?) -> Receipt {
+  kit = rng.below(repair_count)
+  var skus = "main{kit}"
+  if rng.below(10) < 6 { skus.add(" seal{kit}") }
+  if rng.below(10) < 2 { skus.add(" towel") }
+  Receipt { ..cy_buys(id, after, skus), customer }
+}
+
+// Each day has 100 walk-ins' receipts, and five from each of 20 garages.
+fn day_of_sales(edit rng: Rng, day: Int) -> List<Receipt> {
+  List.filled_by(200, i => if i < 100 {
+    one_repair(edit rng, "{day}.{i}", 24h * day + 4m * i, none)
+  } else {
+    one_repair(edit rng, "{day}.{i}", 24h * day + 100m * (i % 5), "garage{i / 5}")
+  })
+}
+
+test "garages that name no vehicle get neither towels nor other repairs' parts suggested" {
+  set_time_limit(5m)
+  var rng = random.new(1)
+  shop.with_server(() => {
+    kits = List.filled_by(repair_count, kit => "main{kit} seal{kit}")
+    shop.load_universal_parts("towel {kits.join(" ")}")
+    for day in 0..20 { load("receipts", day_of_sales(edit rng, day)) }
+    for kit in 0..repair_count { expect suggested("sku=main{kit}") == "seal{kit}" }
+    expect report("") == ""
+  })
+}
