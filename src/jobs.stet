@@ -309,7 +309,7 @@ pub fn Job.trips_by_type(self, exchanged: [Sale]) -> Map<Text, Int> {
 }
 
 pub fn Job.is_repair(self) -> Bool {
-  claim result == (@kept_types().size <= 50)
+  claim result == (@kept_types().size <= 50 and @sales.count(sale => sale.vehicle is none) <= 3)
 
   @kept_types().size <= max_types_in_repair
 }

@@ -77,9 +77,11 @@ fn Store.groups(self) -> List<List<Receipt>> {
 
 fn Store.orders(self) -> List<Receipt> { @receipts.filter(each => @kept_types([each]).size > 50) }
 
-fn Store.repairs(self) -> List<List<Receipt>> {
-  @groups().filter(group => @kept_types(group).size <= 50)
+fn Store.is_repair(self, group: [Receipt]) -> Bool {
+  @kept_types(group).size <= 50 and group.filter(each => each.vehicle is none).size < 4
 }
+
+fn Store.repairs(self) -> List<List<Receipt>> { @groups().filter(group => @is_repair(group)) }
 
 fn in_order(receipts: [Receipt]) -> List<Receipt> {
   receipts.sorted_by(each => (each.sold_at, each.id[..]))
@@ -234,7 +236,7 @@ fn Store.basket(self, sale: Receipt) -> List<Text> {
   own = @receipts.filter(each => each.customer == sale.customer and each.sold_at <= sale.sold_at)
   groups = Store { ..self, receipts: own }.groups()
   joined = group_to_join(groups, sale) else return @kept_types([sale])
-  if @kept_types(groups[joined]).size > 50 { return @kept_types([sale]) }
+  if not @is_repair(groups[joined]) { return @kept_types([sale]) }
   @kept_types(groups[joined] + [sale])
 }
 
@@ -276,7 +278,7 @@ fn Store.view(self, group: [Receipt]) -> JobView {
     branch: group[0].branch,
     vehicle: vehicle_of(group),
     started_at: group[0].sold_at,
-    is_repair: @kept_types(group).size <= 50,
+    is_repair: @is_repair(group),
     receipts: group.map(receipt => receipt.id),
     parts: @trips(group)
       .map((part_type, trip) => JobPart { part_type, trip })
@@ -687,6 +689,52 @@ test "the server agrees with the model as receipts become stock orders, and ceas
 
     load("returns", store.returns)
     compare_jobs(store)
+  })
+}
+
+// Few of these receipts name a vehicle, and they come in no order. So a job often gets its fourth
+// that names none, and loses it to a return or to an earlier job. Some jobs are still open.
+test "after each change to garages that seldom name a vehicle, the answers are the model's" {
+  set_time_limit(5m)
+  var rng = random.new(each(1, 2, 3))
+  shop.with_catalog(() => {
+    var store = new_store()
+    load_other_repairs(edit store)
+    var restored = 0
+    for _ in 0..25 {
+      earlier = store
+      for _ in 0..3 {
+        store.receipts.push(Receipt {
+          ..random_receipt(edit rng, store.receipts.size),
+          customer: "c{rng.below(6)}",
+          vehicle: if rng.below(5) == 0 { random_vehicle(edit rng) } else { none },
+          sold_at: first_day + 12h * rng.below(17),
+          lines: shop.lines(["pump-1", "gasket-1", "belt-1", "wiper-1"][rng.below(4)]),
+        })
+      }
+
+      load("receipts", store.receipts.last_items(3))
+      sold = store.receipts.last_items(3)[0]
+      compare_counts(store)
+      store.returns.push(random_return(edit rng, sold))
+      load("returns", store.returns.last_items(1))
+      compare_counts(store)
+
+      jobs = store.jobs()
+      for customer in 0..6 {
+        sale = sale_now("pump-1", "civic", "c{customer}")
+        expect given_reminders(sale) == store.reminders(jobs, sale)
+      }
+
+      all = Question { branch: none, from: none, to: none, limit: 10 }
+      expect given_report(all) == report(store.purchases(), all)
+      repaired = store.repairs().flat_map(group => group)
+      restored += earlier.groups()
+        .count(group => not earlier.is_repair(group) and group.any(each => repaired.has(each)))
+    }
+
+    compare_jobs(store)
+    expect restored > 0
   })
 }
 

@@ -198,6 +198,13 @@ fn already_bought(edit tx: Tx, basket: Basket) -> Set<Text> {
   // No more than a repair's worth of types is ever added to a basket.
   claim if succeeds { result.size <= 50 }
 
+  // Nor is anything from a job that may have several cars' parts.
+  claim if succeeds and not result.is_empty() {
+    any history.open_job(_, _, _, _) returned some(open) {
+      open.sales.count(sale => sale.vehicle is none) <= 3
+    }
+  }
+
   customer = basket.customer else return Set()
   job = history.open_job(edit tx, customer, basket.vehicle, Clock.now()) else return Set()
   if job.is_repair() { job.kept_types() } else { Set() }

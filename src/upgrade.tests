@@ -89,3 +89,47 @@ test "purchases that an earlier release loaded come first without being sent aga
     expect shop.listed("sku=gasket&vehicle=civic&customer=bo") == "pump (2027-01-04) any"
   })
 }
+
+// The migrations of the last release that took any number of receipts with no vehicle for a repair.
+const later_step_count = 23
+
+// Each customer bought a pump, and then came back for gaskets. Ann has three receipts with no
+// vehicle, and a fourth that she returned. Bo has four, and Cy has four after one for a civic.
+const garage_rows: Sql = """
+  insert into part_type values ('pump', 'Pump'), ('gasket', 'Gasket'), ('wiper', 'Wiper');
+  insert into part select code, code, name, true from part_type;
+  insert into receipt
+  select customer || n, 'north', customer, null, '2027-01-04'::timestamptz + n * interval '1h'
+  from (values ('ann', 4), ('bo', 4), ('cy', 5)) given (customer, receipts), generate_series(1, receipts) n;
+  update receipt set vehicle = 'civic' where id = 'cy1';
+  insert into receipt_line
+  select id, case when id like '%1' then 'pump' else 'gasket' end, 1, (id = 'ann4')::int from receipt;
+  insert into return_line values ('r', 'ann4', 'gasket', 1);
+
+  insert into job select id, branch, vehicle, sold_at, true from receipt where id like '%1';
+  insert into job_receipt select id, customer || 1 from receipt where id <> 'ann4';
+  insert into job_part select id, 'pump', 1 from job union all select id, 'gasket', 2 from job;
+  insert into pair values ('gasket', 'gasket', 3, 0, 0), ('gasket', 'pump', 3, 0, 0),
+    ('pump', 'gasket', 3, 3, 0), ('pump', 'pump', 3, 0, 0);
+  update job_total set jobs = 3
+  """
+
+const garage_purchase: Sql = """
+  insert into purchase select id, customer, vehicle, sold_at, 'pump', 'pump' from receipt where id = 'cy1'
+  """
+
+test "jobs that an earlier release took for repairs are judged afresh" {
+  step_count = each(old_step_count, later_step_count)
+  inserts: List<Sql> = if step_count == old_step_count {
+    [garage_rows]
+  } else {
+    [garage_rows, garage_purchase]
+  }
+
+  test_db.run(main.main, database.Migrations.steps[..step_count], inserts: inserts, () => {
+    expect stored("select id, is_repair from job order by id") == "ann1 t, bo1 f, cy1 f"
+    expect shop.recounted() == Mismatches {}
+    shop.load_links("pump gasket", "wiper")
+    expect report("") == "north: gasket 1/1"
+  })
+}
