@@ -27,12 +27,14 @@
 14. Putting a part first never changes which types are offered, or their order, scores and evidence.
 15. I'm never shown one customer's purchase as another's.
 16. A reminder lists ten parts at most, and none twice.
+17. A job in which more than three receipts name no vehicle never counts toward a reminder's evidence or the
+    report, in whatever order things are loaded.
 
 ## Other rules
 - Anything bought for the same vehicle within a repair's 72 hours is part of it. So wipers bought the
   day after a pump count in `came_back`, though they're only reported as forgotten if the pump calls for them.
-- A job with more than 50 part types isn't a repair. It can be looked up, but isn't learned from,
-  reported, or taken as already bought for a reminder. One that passes 50 over several receipts stays open.
+- A reminder judges whether a customer's open job is a repair by the receipts that are dated up to now.
+  The basket isn't counted as one of them.
 - A return or a part's new type can change whether a receipt is a stock order, and its jobs follow.
 - A part counts as long as one unit of it is kept.
 - The "extra weight" is that a job in which the customer came back for the part counts three times.

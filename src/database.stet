@@ -223,5 +223,20 @@ pub Migrations is db.Schema {
           on purchase (customer, vehicle, part_type, sold_at desc, sku collate "C")
         """,
     ).block_rollback(),
+
+    // Lists the jobs that are no longer repairs, for upgrade.stet, after any receipts that are
+    // still listed. An older build would go on taking such jobs for repairs.
+    db.step(
+      "outdate_jobs_with_no_vehicle",
+      """
+        insert into outdated_receipt
+        select id, (select coalesce(max(place), 0) from outdated_receipt)
+          + row_number() over (order by customer, sold_at)
+        from receipt where id in (
+          select job_id from job_receipt join receipt member on member.id = receipt_id
+          where member.vehicle is null group by job_id having count(*) > 3)
+        on conflict (id) do nothing
+        """,
+    ).block_rollback(),
   ]
 }

@@ -10,6 +10,10 @@ const same_trip = 30m
 // A garage that buys more types than this is stocking up, which mustn't link them all together.
 const max_types_in_repair = 50
 
+// A job with more receipts than this that name no vehicle is probably for several of a garage's
+// cars.
+const max_unnamed_in_repair = 3
+
 pub data Line { part_type: Text, bought: Int, returned: Int }
 
 pub fn Line.is_kept(self) -> Bool { @returned < @bought }
@@ -312,4 +316,5 @@ pub fn Job.is_repair(self) -> Bool {
   claim result == (@kept_types().size <= 50 and @sales.count(sale => sale.vehicle is none) <= 3)
 
   @kept_types().size <= max_types_in_repair
+    and @sales.count(sale => sale.vehicle is none) <= max_unnamed_in_repair
 }

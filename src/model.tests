@@ -702,7 +702,6 @@ test "after each change to garages that seldom name a vehicle, the answers are t
     load_other_repairs(edit store)
     var restored = 0
     for _ in 0..25 {
-      earlier = store
       for _ in 0..3 {
         store.receipts.push(Receipt {
           ..random_receipt(edit rng, store.receipts.size),
@@ -714,9 +713,9 @@ test "after each change to garages that seldom name a vehicle, the answers are t
       }
 
       load("receipts", store.receipts.last_items(3))
-      sold = store.receipts.last_items(3)[0]
       compare_counts(store)
-      store.returns.push(random_return(edit rng, sold))
+      earlier = store
+      store.returns.push(random_return(edit rng, earlier.receipts.last_items(3)[0]))
       load("returns", store.returns.last_items(1))
       compare_counts(store)
 
