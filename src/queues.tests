@@ -1,0 +1,63 @@
+// The counter and the tills share the database's connections with requests that may take minutes.
+import keys
+import sql
+import tasks
+import server/db
+import server/scenarios { Reply }
+import server/test_db
+import ./shop { admin, cy_buys, hire, with_walk_ins }
+
+with scenarios
+with Keys, keys.KeyChecks = shop.test_keys()
+
+// Sends `count` slow requests at once, which `lock` holds up until `quick` has been answered. That
+// has to take under a second, and the slow ones all have to be answered afterward.
+fn expect_no_wait(
+  lock: Sql,
+  count: Size,
+  slow: concurrent fn(Int) -> Reply,
+  quick: concurrent fn() -> Reply,
+) {
+  (statuses, _) = tasks.all(
+    () => tasks.map_index(count, i => {
+      scenarios.wait(1s)
+      slow(i).status()
+    }),
+    () => while_locked(lock, () => {
+      scenarios.wait(2s)
+      asked_at = Clock.now()
+      expect quick().status() == 200
+      expect Clock.now() - asked_at < 1s
+    }),
+  )
+
+  expect statuses == List.filled(count, 200)
+}
+
+fn while_locked(lock: Sql, scene: fn()) {
+  var database = test_db.of_scene()
+  database.idle_transaction_timeout = none
+  with db.Pool = db.new_pool(), db.Db = database {
+    db.transaction_no_retry(tx => {
+      _ = tx.execute_and_count(db.unchecked(lock))
+      scene()
+    }) catch e {
+      panic("{e}")
+    }
+  }
+}
+
+// Every report reads both of these tables.
+const not_for_reminders: Sql = "lock table job_part"
+const not_for_receipts: Sql = "lock table mute"
+
+fn remind() -> Reply { admin().get("/reminders?sku=pump&customer=cy") }
+fn sell() -> Reply { shop.post("receipts", [cy_buys("a", 0h, "pump")]) }
+
+test "forty managers' reports are all answered, and hold up neither a reminder nor a receipt" {
+  with_walk_ins(() => {
+    managers = List.filled_by(40, _ => hire(:manager))
+    expect_no_wait(not_for_reminders, 40, i => managers[i].get("/forgotten?branch=b{i}"), remind)
+    expect_no_wait(not_for_receipts, 40, i => managers[i].get("/forgotten?branch=b{i}"), sell)
+  })
+}
