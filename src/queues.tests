@@ -61,3 +61,46 @@ test "forty managers' reports are all answered, and hold up neither a reminder n
     expect_no_wait(not_for_receipts, 40, i => managers[i].get("/forgotten?branch=b{i}"), sell)
   })
 }
+
+// A request to each route that may take minutes, and a lock that holds it up but not a reminder.
+const long_requests: List<(Text, Text, Sql)> = [
+  ("GET /forgotten", "", not_for_reminders),
+  ("GET /forgotten?from=2026-01-01&order=excess&limit=1000", "", not_for_reminders),
+  ("POST /part-types", `{"part_types":[]}`, loads_lock),
+  ("POST /parts", `{"parts":[]}`, loads_lock),
+  ("POST /fitments", `{"fitments":[]}`, loads_lock),
+  ("POST /receipts", `{"receipts":[]}`, loads_lock),
+  ("POST /returns", `{"returns":[]}`, loads_lock),
+  ("POST /mutes", `{"mutes":[]}`, loads_lock),
+]
+
+const loads_lock: Sql = "lock table load_lock"
+
+fn send(route: Str, body: Str) -> Reply {
+  (method, path) = route.cut(' ')
+  admin().call(method, path else panic("a route has a path"), body)
+}
+
+test "no crowd of long requests holds up a reminder" {
+  (route, body, lock) = long_requests[each(0..long_requests.size)]
+  with_walk_ins(() => expect_no_wait(lock, 40, _ => send(route, body), remind))
+}
+
+// The server has 16 connections, and runs 512 ordinary requests at once.
+test "no number of reports holds up the counter, a load or a manager's other requests" {
+  set_time_limit(5m)
+  count = each(1, 14, 17, 600)
+  with_walk_ins(() => {
+    expect_no_wait(not_for_reminders, count, _ => admin().get("/forgotten"), remind)
+    expect_no_wait(
+      not_for_receipts,
+      count,
+      _ => admin().get("/forgotten"),
+      () => {
+        expect sell().status() == 200
+        expect shop.post("returns", [shop.give_back("r", "walk-in0", "pump")]).status() == 200
+        admin().get("/job?receipt=a")
+      },
+    )
+  })
+}
