@@ -29,6 +29,7 @@
 16. A reminder lists ten parts at most, and none twice.
 17. A job in which more than three receipts name no vehicle never counts toward a reminder's evidence or the
     report, in whatever order things are loaded.
+18. The counter never waits for a manager's report to finish.
 
 ## Other rules
 - Anything bought for the same vehicle within a repair's 72 hours is part of it. So wipers bought the
@@ -65,7 +66,7 @@
   up to 200 characters, a receipt or a basket up to 1,000 lines, and a line up to a million units.
   A basket also has to fit in 32 KB of headers, or gets 414.
 - Loads take turns, and one may take ten minutes including its wait. Reminders and reports don't wait for them.
-- A report may take five minutes.
+- A report may take five minutes including its wait. One that has waited in vain gets 503 or 504.
 - A batch of mutes takes its turn among the loads, and has their limits of size and time.
 - Setting and lifting one mute in the same batch gets 400, and lifting a mute of an unknown type gets 422.
   A `part_type` of null is the same as none, so it mutes everything.

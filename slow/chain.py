@@ -59,3 +59,4 @@ with shop.server():
     with timed("lifting them"):
         load("mutes", [{**each, "muted": False} for each in mutes], 17_000)
     assert report("limit=1000") == unmuted
+    shop.check_counter_during(["/forgotten?limit=1000"] * 4)

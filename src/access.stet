@@ -141,6 +141,20 @@ pub fn in_startup_turn(work: pure fn(Turn, edit Tx) fails error.Error allowing m
   })
 }
 
+// Reports queue here before they take a connection, so that however many are asked for, they leave
+// most of the pool to the counter and the tills.
+pub locked port ReportQueue = semaphore.Semaphore
+
+pub const max_reports_at_once = 4
+
+// Runs `report` on one snapshot of the database, once there's room for it on this copy of the
+// server.
+pub fn Manager.in_report_queue<R>(self, report: marks.Snapshot<Tx, R>) -> R {
+  semaphore.with_permit(ReportQueue, () => db.snapshot(report)) catch tasks.CancelReason(_) {
+    fail error.unavailable("other reports took too long")
+  }
+}
+
 // ## Tables
 
 pub type Writable<T> = sql.Writable<T, sql.Everyone>

@@ -72,7 +72,8 @@ pub fn main() {
   // Up to four cores serve requests. They share what's created above, and the database's
   // connections. Each has its own copy of anything that's created inside this call
   // (`stet doc SERVICE.cores`).
-  with access.LoadQueue = semaphore.Semaphore.new(1) {
+  with access.LoadQueue = semaphore.Semaphore.new(1),
+      access.ReportQueue = semaphore.Semaphore.new(access.max_reports_at_once) {
     cores.each(config.core_count(port), _ => {
       with Db = opened {
         http.serve(

@@ -11,12 +11,13 @@ import ./inputs { Code }
 import ./pairs
 import ./ranking { Candidate }
 
-// A chain's report can have hundreds of thousands of parts, each with its causes.
-const report_limits = http.Options { time_limit: 5m, cpu: 5s, memory: 1 << 30 }
+// A chain's report can have hundreds of thousands of parts, each with its causes. The priority
+// keeps those that are waiting from taking all the room for long requests, which loads need too.
+const report_limits = http.Options { time_limit: 5m, cpu: 5s, memory: 1 << 30, priority: :low }
 
 pub fn add_routes(edit router: http.Router<access.Bearer>) {
   router.query("GET /job", show_job)
-  router.with(report_limits, long => long.query("GET /forgotten", show_forgotten))
+  router.with(report_limits, long => long.read("GET /forgotten", show_forgotten))
 }
 
 data JobQuery is http.Query { receipt: Code }
@@ -103,12 +104,12 @@ data BranchReport is Json { branch: Text, parts: List<ForgottenPart> }
 data ForgottenReport is Json { branches: List<BranchReport> }
 
 // A type was forgotten if it was first bought on a later trip than one that calls for it.
-fn show_forgotten(_: Manager, edit tx: Tx, query: ForgottenQuery) -> ForgottenReport {
+fn show_forgotten(manager: Manager, query: ForgottenQuery) -> ForgottenReport {
   if query.from is some(first) and query.to is some(last) and last < first {
     fail error.with_field(error.bad_request("is before from"), "to")
   }
 
-  rows = explained_rows(edit tx, query)
+  rows = manager.in_report_queue(tx => explained_rows(edit tx, query))
   var branches = List<BranchReport>()
   for own in rows.chunks_by(row => row.branch) {
     branches.push(BranchReport { branch: own[0].branch, parts: own.map(row => row.part) })

@@ -4,11 +4,13 @@ import datetime
 import json
 import os
 import pathlib
+import random
 import subprocess
 import time
 import urllib.error
 import urllib.parse
 import urllib.request
+from concurrent.futures import ThreadPoolExecutor
 
 TOKEN = "the-admin-token-for-scripts"
 PORT = int(os.environ["PORT"])
@@ -99,3 +101,37 @@ def repair(rng, number, kits):
     yield receipt(f"r{number}", number, skus + (seal if luck < 0.3 else []), **who)
     if luck > 0.7:
         yield receipt(f"r{number}b", number + 240, seal, **who)
+
+
+def load_chain(repairs, kits=500):
+    """Loads a catalog, and the repairs of 40 branches. All of their towels are one universal part, TOWEL."""
+    rng = random.Random(1)
+    history = []
+    for number in range(repairs):
+        for each in repair(rng, number, kits):
+            skus = ["TOWEL" if line["sku"].startswith("towel") else line["sku"] for line in each["lines"]]
+            history.append({**each, "branch": f"b{number % 40}", "lines": lines(skus)})
+    load_catalog(kits)
+    load("parts", [{"sku": "TOWEL", "part_type": "towel", "name": "Towels", "is_universal": True}])
+    with timed(f"{len(history):,} receipts"):
+        load("receipts", history)
+
+
+def check_counter_during(reports):
+    """Asks for all the reports at once. Until they're answered, a reminder or a receipt may take a second at most."""
+    waits = {"reminder": [], "receipt": []}
+    with timed(f"{len(reports)} reports at once"), ThreadPoolExecutor(len(reports)) as managers:
+        replies = [managers.submit(call, path) for path in reports]
+        while not all(reply.done() for reply in replies):
+            start = time.monotonic()
+            suggested(["main0.0"], vehicle="v0")
+            reminded = time.monotonic()
+            load("receipts", [receipt(f"till{start}", 0, ["towel.0"])])
+            waits["reminder"].append(reminded - start)
+            waits["receipt"].append(time.monotonic() - reminded)
+            time.sleep(0.1)
+        for reply in replies:
+            reply.result()
+    for kind, times in waits.items():
+        print(f"{max(times):8.3f} s  the slowest {kind} of {len(times)} meanwhile", flush=True)
+    assert max(map(max, waits.values())) < 1
