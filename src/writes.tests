@@ -1,0 +1,40 @@
+// How much a load writes. That's what makes it slow, and unlike its time, it's the same on any
+// machine.
+import keys
+import sql
+import server/scenarios
+import ./shop { Part, load, receipt, stored, with_catalog }
+
+with scenarios
+with Keys, keys.KeyChecks = shop.test_keys()
+
+// From now on, `written` gets a table's name for each of its rows that's added, changed or deleted.
+fn watch_writes() {
+  shop.tamper("""
+    do $$ declare name text; begin
+      create table written (name text);
+      create function note_write() returns trigger language plpgsql
+        as 'begin insert into written values (tg_table_name); return null; end';
+      foreach name in array array['job', 'job_receipt', 'job_part', 'pair', 'job_total'] loop
+        execute format(
+          'create trigger watch after insert or update or delete on %I for each row execute function note_write()',
+          name);
+      end loop;
+    end $$
+    """) catch e {
+    panic("{e}")
+  }
+}
+
+test "a best seller's new type is written to each count that it changes just once" {
+  set_time_limit(5m)
+  sales = List.filled_by(2100, i => receipt("r{i}", "c{i}", 9h, "pump-1 towel-1"))
+  with_catalog(() => {
+    for batch in sales.chunks(1000) { load("receipts", batch) }
+    watch_writes()
+    load("parts", [Part { sku: "towel-1", part_type: "hose" }])
+
+    // The towel and the hose each have a pair with themselves, and two with the pump.
+    expect stored("select count(*) from written where name = 'pair'") == "6"
+  })
+}
