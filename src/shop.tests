@@ -17,9 +17,23 @@ pub fn test_keys() -> FakeKeys {
   FakeKeys.with_keys([("DATABASE_URL", "".bytes), ("ADMIN_TOKEN", admin_token.bytes)])
 }
 
+// A row gets slower to update each time in one transaction, so a load that kept writing a count
+// would take the square of its size. No scene changes enough pairs to have to save them in parts.
+const counts_are_written_once: Sql = """
+  do $$ begin
+    create function refuse_rewrite() returns trigger language plpgsql
+      as 'begin raise exception ''a count was written twice in one transaction''; end';
+    create trigger written_once before update on pair for each row
+      when (old.xmin = pg_current_xact_id()::xid) execute function refuse_rewrite();
+    create trigger written_once before update on job_total for each row
+      when (old.xmin = pg_current_xact_id()::xid) execute function refuse_rewrite();
+  end $$
+  """
+
 // Whatever a scene does, it has to leave counts that a recount agrees with.
 pub fn with_server(scene: fn()) {
   with_unchecked_server(() => {
+    tamper(counts_are_written_once) catch e { panic("{e}") }
     scene()
     expect recounted() == Mismatches {}
   })
