@@ -30,6 +30,7 @@
 17. A job in which more than three receipts name no vehicle never counts toward a reminder's evidence or the
     report, in whatever order things are loaded.
 18. The counter never waits for a manager's report to finish.
+19. After a part's type is changed, every answer is as if it had always had that type.
 
 ## Other rules
 - Anything bought for the same vehicle within a repair's 72 hours is part of it. So wipers bought the

@@ -53,7 +53,7 @@ fn load_parts(turn: Turn, edit tx: Tx, batch: PartBatch) -> Saved {
     (sku) do update
     set part_type = excluded.part_type, name = excluded.name, is_universal = excluded.is_universal
     """)
-  for receipt_ids in affected.chunks(1000) { learning.relearn(turn, edit tx, receipt_ids) }
+  learning.relearn(turn, edit tx, affected)
   Saved { saved: batch.parts.size }
 }
 

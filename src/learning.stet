@@ -15,29 +15,47 @@ const first_look_ahead = 20
 // And about this many are read at most, in all.
 const max_read_ahead = 20_000
 
-// Call this after receipts are added, have parts returned, or have a part whose type has changed.
-// A change can move all of its customer's later jobs, but seldom does. So it's followed a stretch
-// at a time, for as long as it makes a difference.
+const receipts_per_batch = 1000
+
+// Call this once in a transaction, after receipts are added, have parts returned, or have a part
+// whose type has changed. If there are many, it's fastest with them in order of customer and time.
 pub fn relearn(turn: Turn, edit tx: Tx, receipt_ids: [Text]) {
   // What's learned while a pair is muted is what would have been learned anyway.
   claim access.mutes never called
 
+  var counts = pairs.Changes.new()
+  for batch in Set.of(receipt_ids).keys().chunks(receipts_per_batch) {
+    relearn_batch(turn, edit tx, edit counts, batch)
+  }
+
+  counts.save(turn, edit tx)
+}
+
+// A change can move all of its customer's later jobs, but seldom does. So it's followed a stretch
+// at a time, for as long as it makes a difference.
+fn relearn_batch(turn: Turn, edit tx: Tx, edit counts: pairs.Changes, receipt_ids: [Text]) {
   purchases.refresh(turn, edit tx, receipt_ids)
 
   var changed = Set.of(receipt_ids), look_ahead = first_look_ahead
   changed.add_all(exchanges.rematch(turn, edit tx, changed))
   while not changed.is_empty() {
     look_ahead = min(look_ahead, max_read_ahead.ceil_div(changed.size))
-    changed = relearn_stretches(turn, edit tx, changed, look_ahead)
+    changed = relearn_stretches(turn, edit tx, edit counts, changed, look_ahead)
 
-    // Few long stretches are best, since a count gets slower to update each time in a transaction.
+    // A change that has come this far may well go much further.
     look_ahead *= 4
   }
 }
 
 // Regroups a stretch of each buyer's receipts from their first changed one. Returns the receipts to
 // go on from.
-fn relearn_stretches(turn: Turn, edit tx: Tx, changed: Set<Text>, look_ahead: Int) -> Set<Text> {
+fn relearn_stretches(
+  turn: Turn,
+  edit tx: Tx,
+  edit counts: pairs.Changes,
+  changed: Set<Text>,
+  look_ahead: Int,
+) -> Set<Text> {
   entries = history.entries(edit tx, receipts_in_reach(edit tx, changed.keys(), look_ahead))
   var left = changed.difference(Set.of(entries.map(entry => entry.sale.id)))
   var stale = List<Job>(), fresh = List<Job>()
@@ -55,8 +73,10 @@ fn relearn_stretches(turn: Turn, edit tx: Tx, changed: Set<Text>, look_ahead: In
     fresh.append(added)
   }
 
-  remove_jobs(turn, edit tx, stale)
+  counts.subtract_jobs(turn, edit tx, ids_of(stale))
+  tx.execute("delete from {turn.jobs()} where id = any({ids_of(stale)})")
   save_jobs(turn, edit tx, fresh)
+  counts.add_jobs(turn, edit tx, ids_of(fresh))
   left
 }
 
@@ -109,11 +129,7 @@ fn differing(these: [Job], those: [Job], changed: Set<Text>) -> List<Job> {
   these.filter(job => job.sales.any(sale => changed.has(sale.id)) or others.get(job.id()) != job)
 }
 
-fn remove_jobs(turn: Turn, edit tx: Tx, stale: [Job]) {
-  ids = stale.map(job => copy job.id())
-  pairs.subtract_jobs(turn, edit tx, ids)
-  tx.execute("delete from {turn.jobs()} where id = any({ids})")
-}
+fn ids_of(these: [Job]) -> List<Text> { these.map(job => copy job.id()) }
 
 data JobRow is Row { id: Text, branch: Text, vehicle: Text?, started_at: Moment, is_repair: Bool }
 data ReceiptRow is Row { job_id: Text, receipt_id: Text }
@@ -149,5 +165,4 @@ fn save_jobs(turn: Turn, edit tx: Tx, fresh: [Job]) {
   _ = tx.insert_all(turn.jobs(), fresh.map(job_row))
   _ = tx.insert_all(turn.job_receipts(), members)
   _ = tx.insert_all(turn.job_parts(), fresh.flat_map(job => part_rows(job, replaced)))
-  pairs.add_jobs(turn, edit tx, fresh.map(job => copy job.id()))
 }

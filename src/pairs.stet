@@ -5,38 +5,103 @@ import server/db { Tx }
 import ./access { Turn }
 import ./ranking { Candidate }
 
-// Call this once the jobs' rows are saved.
-pub fn add_jobs(turn: Turn, edit tx: Tx, job_ids: [Text]) { adjust(turn, edit tx, job_ids, 1) }
+// A job can have 2,500 pairs, so this many are counted between two reads.
+const jobs_per_read = 200
 
-// Call this before the jobs' rows are deleted.
-pub fn subtract_jobs(turn: Turn, edit tx: Tx, job_ids: [Text]) {
-  adjust(turn, edit tx, job_ids, -1)
+// A load that changes more pairs than this saves them in parts, to bound its memory.
+const max_unsaved_pairs = 250_000
+
+const pairs_per_write = 10_000
+
+data Change { jobs: Int = 0, came_back: Int = 0, alone: Int = 0 }
+
+// What a load has yet to add to the saved counts. It's kept until the end, because a row gets
+// slower to update each time in one transaction.
+pub type Changes { by_trigger: Map<Text, Map<Text, Change>> = Map(), total: Change = Change {} }
+
+pub fn Changes.new() -> Changes { Changes {} }
+
+// Call this once the jobs' rows are saved.
+pub fn Changes.add_jobs(edit self, turn: Turn, edit tx: Tx, job_ids: [Text]) {
+  @count_jobs(turn, edit tx, job_ids, 1)
 }
 
-fn adjust(turn: Turn, edit tx: Tx, job_ids: [Text], sign: Int) {
-  repairs = tx.all<Text>("select id from {access.jobs()} where id = any({job_ids}) and is_repair")
-  if repairs.is_empty() { return }
+// Call this before the jobs' rows are changed or deleted.
+pub fn Changes.subtract_jobs(edit self, turn: Turn, edit tx: Tx, job_ids: [Text]) {
+  @count_jobs(turn, edit tx, job_ids, -1)
+}
 
-  alone = tx.all<Text>("""
-    select job_id from {access.job_parts()} where job_id = any({repairs})
-    group by job_id having count(*) = 1
-    """)
-  tx.execute("""
-    update {turn.job_total()}
-    set jobs = jobs + {sign * repairs.size}, alone = alone + {sign * alone.size}
-    """)
+// A repair's part types and their trips, as two arrays in the same order.
+data Repair is sql.Row { types: List<Text>, trips: List<Int> }
+
+fn Changes.count_jobs(edit self, turn: Turn, edit tx: Tx, job_ids: [Text], sign: Int) {
+  for ids in job_ids.chunks(jobs_per_read) {
+    repairs = tx.all<Repair>("""
+      select parts.* from {access.jobs()} cross join lateral (
+        select array_agg(part_type) as types, array_agg(trip) as trips
+        from {access.job_parts()} where job_id = job.id group by job_id
+      ) parts
+      where id = any({ids}) and is_repair
+      """)
+    for repair in repairs { @count(repair, sign) }
+    if @by_trigger.map((_, companions) => companions.size).sum() > max_unsaved_pairs {
+      @save(turn, edit tx)
+    }
+  }
+}
+
+fn Changes.count(edit self, repair: Repair, sign: Int) {
+  alone = if repair.types.size == 1 { sign } else { 0 }
+  @total.jobs += sign
+  @total.alone += alone
+  for one, trigger in repair.types {
+    edit companions = @by_trigger.get_or_insert(trigger, Map())
+    for other, companion in repair.types {
+      edit change = companions.get_or_insert(companion, Change {})
+      change.jobs += sign
+      change.alone += alone
+      if repair.trips[other] > repair.trips[one] { change.came_back += sign }
+      if change == Change {} { _ = companions.swap_remove(companion) }
+    }
+  }
+}
+
+// Call this before the transaction ends.
+pub fn Changes.save(edit self, turn: Turn, edit tx: Tx) {
+  Changes { by_trigger, total } = replace(edit self, Changes {})
+  if total != Change {} {
+    tx.execute(
+      "update {turn.job_total()} set jobs = jobs + {total.jobs}, alone = alone + {total.alone}"
+    )
+  }
+
+  // A trigger's pairs stay together, as they are in the table's index.
+  var rows = List<PairChange>()
+  for trigger, companions in by_trigger {
+    for companion, change in companions { rows.push(PairChange { trigger, companion, change }) }
+  }
+
+  for some_rows in rows.chunks(pairs_per_write) { write_pairs(turn, edit tx, some_rows) }
+}
+
+data PairChange { trigger: Text, companion: Text, change: Change }
+
+fn write_pairs(turn: Turn, edit tx: Tx, rows: [PairChange]) {
+  // The sums are inserted, since a change by itself may be negative, which the table refuses.
   tx.execute("""
     insert into {turn.pairs()} (trigger, companion, jobs, came_back, alone)
-    select one.part_type, other.part_type, count(*),
-      count(*) filter (where other.trip > one.trip),
-      count(*) filter (where one.job_id = any({alone}))
-    from {access.job_parts()} one join {access.job_parts()} other on other.job_id = one.job_id
-    where one.job_id = any({repairs})
-    group by one.part_type, other.part_type
+    select change.trigger, change.companion, change.jobs + coalesce(saved.jobs, 0),
+      change.came_back + coalesce(saved.came_back, 0), change.alone + coalesce(saved.alone, 0)
+    from unnest(
+      {rows.map(row => row.trigger)}::text[], {rows.map(row => row.companion)}::text[],
+      {rows.map(row => row.change.jobs)}::bigint[],
+      {rows.map(row => row.change.came_back)}::bigint[],
+      {rows.map(row => row.change.alone)}::bigint[]
+    ) change (trigger, companion, jobs, came_back, alone)
+    left join {access.pairs()} saved
+      on saved.trigger = change.trigger and saved.companion = change.companion
     on conflict (trigger, companion) do update
-    set jobs = pair.jobs + {sign} * excluded.jobs,
-      came_back = pair.came_back + {sign} * excluded.came_back,
-      alone = pair.alone + {sign} * excluded.alone
+    set jobs = excluded.jobs, came_back = excluded.came_back, alone = excluded.alone
     """)
 }
 

@@ -1,7 +1,6 @@
 // How much a load writes. That's what makes it slow, and unlike its time, it's the same on any
 // machine.
 import keys
-import sql
 import server/scenarios
 import ./shop { Part, load, receipt, stored, with_catalog }
 
