@@ -2,7 +2,7 @@
 // machine.
 import keys
 import server/scenarios
-import ./shop { Part, load, receipt, stored, with_catalog }
+import ./shop { Part, Receipt, load, receipt, stored, with_catalog }
 
 with scenarios
 with Keys, keys.KeyChecks = shop.test_keys()
@@ -35,5 +35,27 @@ test "a best seller's new type is written to each count that it changes just onc
 
     // The towel and the hose each have a pair with themselves, and two with the pump.
     expect stored("select count(*) from written where name = 'pair'") == "6"
+  })
+}
+
+fn count_job_writes() -> Text {
+  stored("select count(*) from written where name like 'job%' and name <> 'job_total'")
+}
+
+// A garage's hourly receipts, each with a type of its own. They're all in one job.
+fn load_job(size: Size, vehicle: Text?) {
+  _ = shop.load_other_types(size)
+  load("receipts", List.filled_by(size, i => Receipt {
+    ..receipt("g{i}", "garage", 1h * i, "t{i}"),
+    vehicle,
+  }))
+}
+
+test "a garage's sixteenth receipt with no vehicle doesn't rewrite the other fifteen" {
+  with_catalog(() => {
+    load_job(15, none)
+    watch_writes()
+    load("receipts", [Receipt { ..receipt("new", "garage", 70h, "pump-1"), vehicle: none }])
+    expect count_job_writes() == "2"
   })
 }
