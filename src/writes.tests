@@ -2,6 +2,7 @@
 // machine.
 import keys
 import server/scenarios
+import server/test_db
 import ./shop { Part, Receipt, load, receipt, stored, with_catalog }
 
 with scenarios
@@ -57,5 +58,58 @@ test "a garage's sixteenth receipt with no vehicle doesn't rewrite the other fif
     watch_writes()
     load("receipts", [Receipt { ..receipt("new", "garage", 70h, "pump-1"), vehicle: none }])
     expect count_job_writes() == "2"
+  })
+}
+
+// Each row of the jobs' tables, with its table's name and key, and then the rest of it.
+fn job_rows() -> Map<Text, Text> {
+  rows = test_db.rows("""
+    select 'job ' || id, job::text from job
+    union all select 'receipt ' || job_receipt::text, '' from job_receipt
+    union all select 'part ' || job_part::text, '' from job_part
+    """)
+  Map.of(
+    rows,
+    row => (
+      copy (row[0] else panic("no column is null")),
+      copy (row[1] else panic("no column is null")),
+    ),
+  )
+}
+
+type Change =
+  | new_receipt
+  | late_receipt
+  | first_receipt
+  | names_vehicle
+  | returned
+  | new_type
+  | new_name
+
+fn Change.make(self, vehicle: Text?) {
+  sale = Receipt { ..receipt("new", "garage", 70h, "pump-1"), vehicle }
+  match self {
+    :new_receipt => load("receipts", [sale])
+    :late_receipt => load("receipts", [Receipt { ..sale, sold_at: sale.sold_at - 68h - 30m }])
+    :first_receipt => load("receipts", [Receipt { ..sale, sold_at: sale.sold_at - 71h }])
+    :names_vehicle => load("receipts", [Receipt { ..sale, vehicle: "civic" }])
+    :returned => load("returns", [shop.give_back("r", "g1", "t1")])
+    :new_type => load("parts", [Part { sku: "t1", part_type: "pump" }])
+    :new_name => load("parts", [Part { sku: "t1", part_type: "t1", name: "Renamed" }])
+  }
+}
+
+test "a load writes only the rows of a job that end up different, however large the job is" {
+  set_time_limit(5m)
+  (size, change) = (each(3, 4, 40), each(Change.all))
+  vehicle: Text? = each(none, "civic")
+  with_catalog(() => {
+    load_job(size, vehicle)
+    before = job_rows()
+    watch_writes()
+    change.make(vehicle)
+    after = job_rows()
+    keys = Set.of(before.keys() + after.keys())
+    expect count_job_writes() == "{keys.count(key => before.get(key) != after.get(key))}"
   })
 }
