@@ -74,8 +74,7 @@ fn relearn_stretches(
   }
 
   counts.subtract_jobs(turn, edit tx, ids_of(stale))
-  tx.execute("delete from {turn.jobs()} where id = any({ids_of(stale)})")
-  save_jobs(turn, edit tx, fresh)
+  replace_jobs(turn, edit tx, stale, fresh)
   counts.add_jobs(turn, edit tx, ids_of(fresh))
   left
 }
@@ -159,10 +158,65 @@ fn part_rows(job: Job, replaced: Map<Text, List<jobs.Sale>>) -> List<PartRow> {
     .map((part_type, trip) => PartRow { job_id: job.id(), part_type, trip })
 }
 
-fn save_jobs(turn: Turn, edit tx: Tx, fresh: [Job]) {
+data JobRows { headers: Set<JobRow>, members: Set<ReceiptRow>, parts: Set<PartRow> }
+
+fn JobRows.without(self, other: JobRows) -> JobRows {
+  JobRows {
+    headers: @headers.difference(other.headers),
+    members: @members.difference(other.members),
+    parts: @parts.difference(other.parts),
+  }
+}
+
+fn rows_for(edit tx: Tx, fresh: [Job]) -> JobRows {
   members = fresh.flat_map(receipt_rows)
   replaced = exchanges.replaced_by(edit tx, members.map(row => row.receipt_id))
-  _ = tx.insert_all(turn.jobs(), fresh.map(job_row))
-  _ = tx.insert_all(turn.job_receipts(), members)
-  _ = tx.insert_all(turn.job_parts(), fresh.flat_map(job => part_rows(job, replaced)))
+  JobRows {
+    headers: Set.of(fresh.map(job_row)),
+    members: Set.of(members),
+    parts: Set.of(fresh.flat_map(job => part_rows(job, replaced))),
+  }
+}
+
+fn saved_rows(edit tx: Tx, job_ids: [Text]) -> JobRows {
+  if job_ids.is_empty() {
+    return JobRows { headers: Set(), members: Set(), parts: Set() }
+  }
+
+  JobRows {
+    headers: Set.of(tx.all<JobRow>("select * from {access.jobs()} where id = any({job_ids})")),
+    members: Set.of(
+      tx.all<ReceiptRow>("select * from {access.job_receipts()} where job_id = any({job_ids})")
+    ),
+    parts: Set.of(
+      tx.all<PartRow>("select * from {access.job_parts()} where job_id = any({job_ids})")
+    ),
+  }
+}
+
+// Most of a job that keeps its first receipt stays as it was, so only the rows that differ are
+// written.
+fn replace_jobs(turn: Turn, edit tx: Tx, stale: [Job], fresh: [Job]) {
+  (stale_ids, fresh_ids) = (Set.of(ids_of(stale)), Set.of(ids_of(fresh)))
+  tx.execute("delete from {turn.jobs()} where id = any({stale_ids.difference(fresh_ids).keys()})")
+
+  before = saved_rows(edit tx, stale_ids.intersection(fresh_ids).keys())
+  after = rows_for(edit tx, fresh)
+  (removed, added) = (before.without(after), after.without(before))
+  left_ids = removed.members.map(row => row.receipt_id)
+  tx.execute("delete from {turn.job_receipts()} where receipt_id = any({left_ids})")
+  (job_ids, types) = (removed.parts.map(row => row.job_id), removed.parts.map(row => row.part_type))
+  tx.execute("""
+    delete from {turn.job_parts()}
+    where (job_id, part_type) in (select * from unnest({job_ids}::text[], {types}::text[]))
+    """)
+
+  // A job's branch and start are those of its first receipt, so they can't differ.
+  _ = tx.insert_all(
+    turn.jobs(),
+    added.headers.keys(),
+    "(id) do update set vehicle = excluded.vehicle, is_repair = excluded.is_repair",
+  )
+  _ = tx.insert_all(turn.job_receipts(), added.members.keys())
+  _ = tx.insert_all(turn.job_parts(), added.parts.keys())
 }
