@@ -36,3 +36,102 @@ test "a report can be asked for the year 0000" {
     expect report("from=0000-01-01&to=0000-12-31") == "south: gasket 1/1"
   })
 }
+
+// A good request to each route that takes any text. Each text is followed by its field, as <field>.
+const requests: List<(Text, Text)> = [
+  ("/reminders?sku=pump<sku[0]>&sku=bulb<sku[1]>&vehicle=v<vehicle>&customer=cy<customer>", ""),
+  (
+    "/forgotten?branch=north<branch>&from=2026-01-01<from>&to=2026-12-31<to>&order=excess<order>",
+    "",
+  ),
+  ("/job?receipt=walk-in0<receipt>", ""),
+  ("/accounts", `{"name":"Al<name>","role":"counter<role>"}`),
+  (
+    "/part-types",
+    `{"part_types":[{"code":"t<part_types[0].code>","name":"T<part_types[0].name>"}]}`,
+  ),
+  (
+    "/parts",
+    `{"parts":[{"sku":"s<parts[0].sku>","part_type":"pump<parts[0].part_type>",`
+      + `"name":"S<parts[0].name>"}]}`,
+  ),
+  (
+    "/fitments",
+    `{"fitments":[{"sku":"pump<fitments[0].sku>","vehicle":"v<fitments[0].vehicle>"}]}`,
+  ),
+  (
+    "/receipts",
+    `{"receipts":[{"id":"a<receipts[0].id>","branch":"b<receipts[0].branch>",`
+      + `"customer":"c<receipts[0].customer>","vehicle":"v<receipts[0].vehicle>",`
+      + `"sold_at":"2026-03-02T09:00:00Z<receipts[0].sold_at>",`
+      + `"lines":[{"sku":"pump<receipts[0].lines[0].sku>","quantity":1}]}]}`,
+  ),
+  (
+    "/returns",
+    `{"returns":[{"id":"r<returns[0].id>","receipt":"walk-in0<returns[0].receipt>",`
+      + `"lines":[{"sku":"pump<returns[0].lines[0].sku>","quantity":1}]}]}`,
+  ),
+  (
+    "/mutes",
+    `{"mutes":[{"because_of":"pump<mutes[0].because_of>","part_type":"bulb<mutes[0].part_type>"}]}`,
+  ),
+]
+
+fn fields_in(request: Str) -> List<Text> {
+  request.split('<').list()[1..].map(rest => copy rest.cut('>').0)
+}
+
+// Puts `extra` at the end of one field's text, and takes out all the names of fields.
+fn filled_in(request: Str, field: Str, extra: Str) -> Text {
+  var filled = request.replace("<{field}>", extra)
+  for other in fields_in(request) { filled = filled.replace("<{other}>", "") }
+  filled
+}
+
+fn send(path: Str, body: Str, field: Str, extra: Str) -> scenarios.Reply {
+  if body.is_empty() {
+    return admin().get(filled_in(path, field, extra.percent_encode()))
+  }
+
+  admin().post(path, filled_in(body, field, extra.replace("\u{0}", `\u0000`)))
+}
+
+test "a NUL in any text of any request gets 400 with that field" {
+  with_walk_ins(() => {
+    for (path, body) in requests {
+      for field in fields_in(path + body) {
+        for extra in ["\u{0}", "\u{0}x"] {
+          expect field_at_fault(send(path, body, field, extra)) == field
+        }
+      }
+
+      expect send(path, body, "", "").status() is 200 | 201
+    }
+  })
+}
+
+const odd_days: List<Text> = [
+  "0000-01-01", "0000-02-29", "0000-12-31", "0001-01-01", "1582-10-10", "1969-12-31", "9999-12-31",
+]
+
+// Two jobs start at the day's two ends, and two just outside it. Only the first has a comeback.
+test "a report on any day that a receipt can have counts just that day's jobs" {
+  day = odd_days[each(0..odd_days.size)]
+  midnight = time.parse("{day}T00:00:00Z") else panic("it's a time")
+  with_walk_ins(() => {
+    shop.load("receipts", [
+      Receipt { ..cy_buys("a", 0h, "pump"), sold_at: midnight },
+      Receipt { ..cy_buys("b", 0h, "gasket"), sold_at: midnight + 6h },
+    ])
+
+    // The offsets reach the moments before 0000 and after 9999.
+    for sold_at in ["00:00:59.999+00:01", "23:59:59.999Z", "23:59:00-00:01"] {
+      sale = `{"id":"AT","branch":"south","sold_at":"AT","lines":[{"sku":"gasket","quantity":1}]}`
+      batch = "\{\"receipts\":[{sale.replace("AT", "{day}T{sold_at}")}]}"
+      expect admin().post("/receipts", batch).status() == 200
+    }
+
+    expect report("from={day}&to={day}") == "south: gasket 1/2"
+    expect report("from={day}") == "south: gasket 1/3" and report("to={day}") == "south: gasket 1/3"
+  })
+}
