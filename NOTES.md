@@ -64,8 +64,8 @@
 - An unknown SKU or part type gets 422, as does a return of what its receipt didn't sell. Returning
   more than was kept gets 409, and the same key twice in one batch gets 400.
 - Codes and ids are compared exactly, and have 1 to 100 bytes with no space at either end. A name has
-  up to 200 characters, a receipt or a basket up to 1,000 lines, and a line up to a million units.
-  A basket also has to fit in 32 KB of headers, or gets 414.
+  up to 200 characters, and none of them may have a NUL. A receipt or a basket has up to 1,000 lines, and a line
+  up to a million units. A basket also has to fit in 32 KB of headers, or gets 414.
 - Loads take turns, and one may take ten minutes including its wait. Reminders and reports don't wait for them.
 - A report may take five minutes including its wait. One that has waited in vain gets 503 or 504.
 - A batch of mutes takes its turn among the loads, and has their limits of size and time.

@@ -4,10 +4,15 @@ import error
 // One of the store's own identifiers, such as a SKU or a receipt's id. They're compared exactly,
 // so the padding of a fixed-width export is refused, and can't make two parts out of one.
 pub type Code = Text
-  where 1 <= it.size <= 100 and it == it.trim(),
-    "must have 1 to 100 bytes, with no space at either end"
+  where 1 <= it.size <= 100 and it == it.trim() and is_storable(it),
+    "must have 1 to 100 bytes, with no NUL, and no space at either end"
 
-pub type Name = Text where 1 <= it.char_count() <= 200
+pub type Name = Text
+  where 1 <= it.char_count() <= 200 and is_storable(it),
+    "must have 1 to 200 characters, with no NUL"
+
+// Postgres can't keep a NUL in a text, and its refusal doesn't say which field had one.
+fn is_storable(text: Str) -> Bool { not text.has(0) }
 
 // Refuses a list that has the same key twice, since there's no telling which item was meant.
 pub fn refuse_repeats<K: Key + Copy>(list_name: Str, keys: [K]) {

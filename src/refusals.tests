@@ -39,7 +39,7 @@ test "a report can be asked for the year 0000" {
 
 // A good request to each route that takes any text. Each text is followed by its field, as <field>.
 const requests: List<(Text, Text)> = [
-  ("/reminders?sku=pump<sku[0]>&sku=bulb<sku[1]>&vehicle=v<vehicle>&customer=cy<customer>", ""),
+  ("/reminders?sku=pump&sku=bulb<sku>&vehicle=v<vehicle>&customer=cy<customer>", ""),
   (
     "/forgotten?branch=north<branch>&from=2026-01-01<from>&to=2026-12-31<to>&order=excess<order>",
     "",

@@ -268,14 +268,15 @@ fn comparisons(query: ForgottenQuery, calls: Calls) -> sql.Rows<Comparison> {
   if query.branch is some(branch) { all.where("branch = {branch}") } else { all }
 }
 
+// The dates are sent as moments, since Postgres won't read a date in the year 0000.
 fn repairs_in_dates(query: ForgottenQuery) -> sql.Rows<access.Jobs> {
   var repairs = access.jobs().where("is_repair")
   if query.from is some(first) {
-    repairs = repairs.where("started_at >= {first}::date::timestamp at time zone 'UTC'")
+    repairs = repairs.where("started_at >= {first.start_of_day()}")
   }
 
   if query.to is some(last) {
-    repairs = repairs.where("started_at < ({last}::date + 1)::timestamp at time zone 'UTC'")
+    repairs = repairs.where("started_at < {last.start_of_day() + 24h}")
   }
 
   repairs

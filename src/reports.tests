@@ -38,7 +38,8 @@ test "the report can be narrowed by branch, date and length" {
     expect report("from=2027-01-02") == "north: gasket 1/1"
     expect report("to=2027-01-01") == "north: belt 1/1, gasket 1/2; south: hose 1/1"
     expect report("from=0001-01-01&to=9999-12-31") == report("")
-    for bad in ["from=2027-01-02&to=2027-01-01", "limit=0", "from=soon", "from=0000-01-01"] {
+    expect report("from=0000-01-01") == report("")
+    for bad in ["from=2027-01-02&to=2027-01-01", "limit=0", "from=soon"] {
       expect admin().get("/forgotten?{bad}").status() == 400
     }
   })
