@@ -1,11 +1,5 @@
 # Notes
 
-## Open questions
-- What if the part that a customer last bought isn't known to fit? It's to come first "even if it wouldn't be
-  listed today", but rule 1 outranks that. So it may come from beyond the first ten, but is left out if it was
-  last said not to fit, or is neither universal nor has a fitment for the vehicle. The list is then by SKU, with
-  no `last_bought`: an older purchase doesn't take its place, since that isn't the one they had last time.
-
 ## Rules that must always hold
 1. I'm never told to offer a part that doesn't fit the customer's vehicle, or that I last said doesn't.
 2. I'm never told to offer a type of part that's already in the basket, and I get three reminders at most.
@@ -31,6 +25,7 @@
     report, in whatever order things are loaded.
 18. The counter never waits for a manager's report to finish.
 19. After a part's type is changed, every answer is as if it had always had that type.
+20. A last-bought part that isn't known to fit is left out, and no older purchase takes its place.
 
 ## Other rules
 - Anything bought for the same vehicle within a repair's 72 hours is part of it. So wipers bought the
