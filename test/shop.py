@@ -18,13 +18,13 @@ KIT = ["main", "seal", "fluid", "bolt"]
 VEHICLES = 20
 
 
-def call(path, body=None, port=PORT):
+def call(path, body=None, port=PORT, read=json.load):
     data = None if body is None else json.dumps(body, separators=(",", ":")).encode()
     headers = {"authorization": f"Bearer {TOKEN}", "content-type": "application/json"}
     request = urllib.request.Request(f"http://127.0.0.1:{port}{path}", data, headers)
     try:
         with urllib.request.urlopen(request, timeout=600) as reply:
-            return json.load(reply)
+            return read(reply)
     except urllib.error.HTTPError as refusal:
         raise AssertionError(f"{path[:60]}: {refusal.code} {refusal.read()}") from None
 
@@ -121,7 +121,8 @@ def check_counter_during(reports):
     """Asks for all the reports at once. Until they're answered, a reminder or a receipt may take a second at most."""
     waits = {"reminder": [], "receipt": []}
     with timed(f"{len(reports)} reports at once"), ThreadPoolExecutor(len(reports)) as managers:
-        replies = [managers.submit(call, path) for path in reports]
+        # Parsing a large reply would stop all of this script's threads for seconds.
+        replies = [managers.submit(call, path, read=lambda reply: reply.read()) for path in reports]
         while not all(reply.done() for reply in replies):
             start = time.monotonic()
             suggested(["main0.0"], vehicle="v0")
