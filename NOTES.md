@@ -59,10 +59,11 @@
 - An unknown SKU or part type gets 422, as does a return of what its receipt didn't sell. Returning
   more than was kept gets 409, and the same key twice in one batch gets 400.
 - Codes and ids are compared exactly, and have 1 to 100 bytes with no space at either end. A name has
-  up to 200 characters, and none of them may have a NUL. A receipt or a basket has up to 1,000 lines, and a line
-  up to a million units. A basket also has to fit in 32 KB of headers, or gets 414.
+  up to 200 characters. A NUL in a code, an id or a name gets 400.
+- A receipt or a basket has up to 1,000 lines, and a line up to a million units. A basket also has to fit in
+  32 KB of headers, or gets 414.
 - Loads take turns, and one may take ten minutes including its wait. Reminders and reports don't wait for them.
-- A report may take five minutes including its wait. One that has waited in vain gets 503 or 504.
+- A report may take five minutes including its wait. After that it gets 503 or 504.
 - A batch of mutes takes its turn among the loads, and has their limits of size and time.
 - Setting and lifting one mute in the same batch gets 400, and lifting a mute of an unknown type gets 422.
   A `part_type` of null is the same as none, so it mutes everything.
