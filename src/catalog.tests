@@ -1,6 +1,6 @@
 import keys
 import server/scenarios
-import ./shop { load, post, refusal, stored, with_catalog, with_server }
+import ./shop { admin, load, post, refusal, stored, with_catalog, with_server }
 
 with scenarios
 with Keys, keys.KeyChecks = shop.test_keys()
@@ -50,5 +50,32 @@ test "fitments can be added, repeated and withdrawn" {
     ])
     expect stored("select sku, vehicle, fits from fitment where sku like 'pump%' order by 1, 2")
       == "pump-1 accord t, pump-1 civic f, pump-2 f150 t"
+  })
+}
+
+test "new names show in reminders and the report, and only reminders need a part that fits" {
+  shop.with_walk_ins(() => {
+    load("receipts", [shop.cy_buys("a", 0h, "pump"), shop.cy_buys("b", 6h, "gasket")])
+    load("part_types", [
+      shop.PartType { code: "pump", name: "Water pump" },
+      shop.PartType { code: "gasket", name: "Pump gasket" },
+    ])
+    paper = shop.Part { sku: "gasket", part_type: "gasket", name: "Paper gasket" }
+    load("parts", [shop.Part { ..paper, is_universal: true }])
+
+    reply = admin().get("/reminders?sku=pump")
+    expect reply.int_at("reminders.size") == 1 and reply.int_at("reminders.0.score") == 1095
+    expect reply.text_at("reminders.0.name") == "Pump gasket"
+    expect reply.json_at("reminders.0.parts") == `[{"sku":"gasket","name":"Paper gasket"}]`
+
+    south = admin().get("/forgotten?branch=south")
+    expect shop.report("branch=south") == "south: gasket 1/1"
+    expect south.text_at("branches.0.parts.0.name") == "Pump gasket"
+    expect south.text_at("branches.0.parts.0.after.0.name") == "Water pump"
+
+    not_universal = `{"parts":[{"sku":"gasket","part_type":"gasket","name":"Paper gasket"}]}`
+    expect admin().post("/parts", not_universal).status() == 200
+    expect admin().get("/reminders?sku=pump").json_at("reminders") == "[]"
+    expect admin().get("/forgotten?branch=south").body == south.body
   })
 }

@@ -81,6 +81,22 @@ test "what's on four receipts with no vehicle isn't taken as already bought" {
   })
 }
 
+test "a fourth receipt that's dated ahead ends a repair, but not yet for a reminder" {
+  with_walk_ins(() => {
+    load("receipts", [
+      bought_ago("a", 5h, "gasket"),
+      bought_ago("b", 4h, "wiper"),
+      bought_ago("c", 3h, "wiper"),
+      bought_ago("d", -1h, "wiper"),
+    ])
+    expect judged("a") == `false ["a","b","c","d"]`
+    expect suggested("sku=pump&customer=cy") == "bulb"
+    reply = admin().get("/reminders?sku=pump&customer=cy")
+    expect reply.int_at("reminders.0.score") == 1000
+    expect reply.int_at("reminders.0.evidence.all_jobs") == 220
+  })
+}
+
 const repair_count = 50
 
 // One repair, with nothing forgotten. Towels go on a fifth of the receipts, whatever the repair.

@@ -164,6 +164,13 @@ test "a purchase may be on a stock order, or of any age" {
   })
 }
 
+test "a purchase from before the year 0000 in UTC is dated at that year's start" {
+  shop.with_walk_ins(() => {
+    buy_at_south("0000-01-01T00:30:00+01:00", "gasket")
+    expect listed("sku=pump&vehicle=civic&customer=cy") == "gasket (0000-01-01)"
+  })
+}
+
 test "a receipt has to name the vehicle itself, even if its job does" {
   with_store(() => {
     load("receipts", [Receipt { ..sale("a", "2026-03-03", "G11"), vehicle: none }])

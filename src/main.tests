@@ -2,7 +2,7 @@ import json
 import tasks
 import server/scenarios { anonymous }
 import server/test_db
-import ./shop { admin, hire, with_server }
+import ./shop { admin, hire, issue_token, with_server }
 
 with scenarios
 with Keys, KeyChecks = shop.test_keys()
@@ -16,6 +16,20 @@ test "only an admin hands out tokens, and a new token ends the last one" {
     expect admin().post("/accounts/2/token", "").status() == 201
     expect loader.post("/part-types", `{"part_types":[]}`).status() == 401
   })
+}
+
+test "a token for account 1 works beside ADMIN_TOKEN, until the next one is issued" {
+  with_server(() => {
+    first = issue_token(1)
+    expect [first, admin()].map(status_of_new_account) == [201, 201]
+    second = issue_token(1)
+    expect [first, second, admin()].map(status_of_new_account) == [401, 201, 201]
+    expect admin().post("/accounts/99/token", "").status() == 404
+  })
+}
+
+fn status_of_new_account(caller: scenarios.TestClient) -> Int {
+  caller.post("/accounts", `{"name":"Al","role":"counter"}`).status()
 }
 
 fn count_part_types() -> Int { test_db.rows("select * from part_type").size }

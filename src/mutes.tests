@@ -61,6 +61,20 @@ test "a batch that's refused names its field, and sets and lifts nothing" {
   })
 }
 
+test "a part_type of null is the same as none, so it mutes everything" {
+  with_null = `{"because_of":"pump","part_type":null}`
+  with_none = `{"because_of":"pump","muted":false}`
+  shop.with_walk_ins(() => {
+    expect refusal(admin().post("/mutes", "\{\"mutes\":[{with_null},{with_none}]}"))
+      == "400 repeated mutes[1]"
+    expect shop.suggested("sku=pump") == "gasket"
+
+    expect admin().post("/mutes", "\{\"mutes\":[{with_null}]}").body == `{"saved":1}`
+    expect admin().get("/mutes").json_at("mutes") == `[{"because_of":"pump"}]`
+    expect shop.suggested("sku=pump") == ""
+  })
+}
+
 test "a counter and a loader can neither see mutes nor set them" {
   with_catalog(() => {
     for caller in [hire(:counter), hire(:loader)] {

@@ -1,4 +1,6 @@
-// What the database can't store has to be refused by its field, and never by the database.
+// Requests that are at a limit, misspelled, or hard for the database to store. A refusal has to
+// name its field, and never come from the database.
+import json
 import keys
 import time
 import server/scenarios
@@ -10,6 +12,39 @@ with Keys, keys.KeyChecks = shop.test_keys()
 fn field_at_fault(reply: scenarios.Reply) -> Text {
   expect reply.status() == 400
   reply.text_at("field")
+}
+
+test "a batch, a code, a name and a report's limit may be at their limits, and no more" {
+  sales = List.filled_by(1001, i => cy_buys("r{i}", 1h * i, "pump"))
+  longest = shop.PartType { code: "é".repeat(50), name: "é".repeat(200) }
+  with_walk_ins(() => {
+    expect field_at_fault(post("receipts", sales)) == "receipts"
+    expect post("receipts", sales[..1000]).body == `{"added":1000,"already_loaded":0}`
+
+    expect post("part_types", [longest]).int_at("saved") == 1
+    expect field_at_fault(post("part_types", [shop.PartType { ..longest, code: "é".repeat(51) }]))
+      == "part_types[0].code"
+    expect field_at_fault(post("part_types", [shop.PartType { ..longest, name: "é".repeat(201) }]))
+      == "part_types[0].name"
+
+    expect admin().get("/forgotten?limit=1000").status() == 200
+    expect field_at_fault(admin().get("/forgotten?limit=1001")) == "limit"
+  })
+}
+
+test "an unknown name is ignored in a query, and refused in a body" {
+  with_walk_ins(() => {
+    shop.load("receipts", [cy_buys("a", 0h, "pump"), cy_buys("b", 6h, "gasket")])
+    shop.load("fitments", [shop.Fitment { sku: "gasket", vehicle: "golf", fits: false }])
+    expect shop.suggested("sku=pump&vehicle=civic") == "gasket"
+    expect shop.suggested("sku=pump&vehicel=civic") == ""
+    expect report("brnach=north") == "south: gasket 1/1"
+
+    batch =
+      json.object().put("receipts", [Receipt { ..cy_buys("c", 0h, "pump"), vehicle: "civic" }])
+    misspelled = batch.finish().replace("vehicle", "vehicel")
+    expect field_at_fault(admin().post("/receipts", misspelled)) == "receipts[0].vehicel"
+  })
 }
 
 test "a NUL is refused by its field, and nothing in its batch is saved" {

@@ -134,6 +134,30 @@ test "a garage's stock order neither hides a repair's reminders nor adds others"
   })
 }
 
+test "a job that has grown past 50 types isn't taken as already bought, until one is returned" {
+  others = List.filled_by(50, i => "t{i + 1}")
+  query = "sku=pump&vehicle=civic&customer=cy"
+  shop.with_walk_ins(() => {
+    shop.load_universal_parts(others.join(" "))
+    first_sold = Clock.now() - 5h
+    skus = ["gasket {others[..25].join(" ")}", others[25..].join(" "), "t1"]
+    load("receipts", List.filled_by(3, i => shop.Receipt {
+      ..shop.cy_buys("{i}", 0h, skus[i]),
+      vehicle: "civic",
+      sold_at: first_sold + 1h * i,
+    }))
+
+    job = admin().get("/job?receipt=0")
+    expect job.json_at("receipts") == `["0","1","2"]` and job.json_at("is_repair") == "false"
+    expect shop.listed(query) == "gasket ({time.date(first_sold).text()})"
+    expect admin().get("/reminders?{query}").int_at("reminders.0.score") == 1000
+
+    load("returns", [give_back("r", "1", "t50")])
+    expect admin().get("/job?receipt=0").json_at("is_repair") == "true"
+    expect suggested(query) == ""
+  })
+}
+
 test "many one-item sales don't make an item that goes with every repair look linked to one" {
   var sales = List.filled_by(60, i => receipt("w{i}", "w{i}", 9h, "wiper-1"))
   for i in 0..10 {

@@ -64,8 +64,12 @@ pub fn admin() -> TestClient { with_token("admin", admin_token) }
 
 pub fn hire(role: Role) -> TestClient {
   body = json.object().put("name", role.name).put("role", role).finish()
-  id = admin().post("/accounts", body).int_at("id")
-  with_token(role.name, admin().post("/accounts/{id}/token", "").text_at("token"))
+  issue_token(admin().post("/accounts", body).int_at("id"), role.name)
+}
+
+// A client with a new token for an account.
+pub fn issue_token(account: Int, name: Str = "holder") -> TestClient {
+  with_token(name, admin().post("/accounts/{account}/token", "").text_at("token"))
 }
 
 // Posts a batch, such as "part_types", to its route.
