@@ -7,8 +7,8 @@ import server/http { SignedIn }
 import server/row
 import server/verbs { Verbs }
 import ./access
+import ./baskets { Basket }
 import ./history
-import ./inputs { Code }
 import ./pairs
 import ./purchases
 import ./ranking { Candidate, Evidence }
@@ -18,9 +18,6 @@ pub fn add_routes(edit router: http.Router<access.Bearer>) {
 }
 
 const max_parts_shown = 10
-
-type Skus = List<Code> where 1 <= it.size <= 1000
-data Basket is http.Query { sku: Skus, vehicle: Code?, customer: Code? }
 
 // A part comes with the catalog's reason for offering it, so that a slip in the SQL can be caught.
 data Part {
@@ -118,7 +115,7 @@ fn remind(_: SignedIn<access.Bearer>, edit tx: Tx, basket: Basket) -> Reminders 
 
   // None has the type of a SKU in the basket, or of a part that was kept from the open repair.
   claim if succeeds {
-    any look_up(_, _) returned parts {
+    any baskets.types_by_sku(_, _) returned parts {
       every sku in basket.sku {
         any part in parts { part.sku == sku and not result.offers(part.part_type) }
       }
@@ -135,9 +132,7 @@ fn remind(_: SignedIn<access.Bearer>, edit tx: Tx, basket: Basket) -> Reminders 
     }
   }
 
-  in_basket = types_of(basket.sku, look_up(edit tx, basket.sku))
-  types = in_basket.union(already_bought(edit tx, basket))
-  reminders_for(edit tx, types, basket.vehicle, basket.customer)
+  reminders_for(edit tx, basket.part_types(edit tx), basket.vehicle, basket.customer)
 }
 
 fn reminders_for(edit tx: Tx, types: Set<Text>, vehicle: Text?, customer: Text?) -> Reminders {
@@ -191,47 +186,6 @@ fn reminders_for(edit tx: Tx, types: Set<Text>, vehicle: Text?, customer: Text?)
   }
 
   Reminders { reminders }
-}
-
-// Someone who is back for a gasket needs no second pump, but may need what else goes with the pump.
-fn already_bought(edit tx: Tx, basket: Basket) -> Set<Text> {
-  // No more than a repair's worth of types is ever added to a basket.
-  claim if succeeds { result.size <= 50 }
-
-  // Nor is anything from a job that may have several cars' parts.
-  claim if succeeds and not result.is_empty() {
-    any history.open_job(_, _, _, _) returned some(open) {
-      open.sales.count(sale => sale.vehicle is none) <= 3
-    }
-  }
-
-  customer = basket.customer else return Set()
-  job = history.open_job(edit tx, customer, basket.vehicle, Clock.now()) else return Set()
-  if job.is_repair() { job.kept_types() } else { Set() }
-}
-
-data TypedSku is Row { sku: Text, part_type: Text }
-
-fn look_up(edit tx: Tx, skus: [Code]) -> List<TypedSku> {
-  tx.all<TypedSku>("select sku, part_type from {access.parts()} where sku = any({skus})")
-}
-
-// An unknown SKU is refused, since it could be of the very type that would be suggested.
-fn types_of(skus: [Code], rows: [TypedSku]) -> Set<Text> {
-  claim succeeds == every sku in skus {
-    any part in rows { part.sku == sku }
-  }
-
-  claim if succeeds {
-    every part in rows { result.has(part.part_type) }
-  }
-
-  loaded: Set<Text> = Set.of(rows.map(part => part.sku))
-  if skus.find_where(sku => not loaded.has(sku)) is some(index) {
-    fail inputs.not_loaded("sku[{index}]")
-  }
-
-  Set.of(rows.map(part => part.part_type))
 }
 
 // The fitments that rule out a universal part. With no vehicle, it could be for any of them.
