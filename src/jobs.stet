@@ -71,6 +71,7 @@ pub fn Job.new(take first: Sale) -> Job {
 // A job goes by the id of its first receipt.
 pub fn Job.id(self) -> Str { @sales[0].id }
 pub fn Job.started_at(self) -> Moment { @sales[0].sold_at }
+pub fn ids_of(jobs: [Job]) -> List<Text> { jobs.map(job => copy job.id()) }
 
 pub fn Job.accepts(self, customer: Text?, vehicle: Text?, at: Moment) -> Bool {
   customer is not none

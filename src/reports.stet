@@ -8,6 +8,7 @@ import server/http
 import server/verbs { Verbs }
 import ./access { Manager }
 import ./inputs { Code }
+import ./job_rows { JobRow }
 import ./pairs
 import ./ranking { Candidate }
 
@@ -22,14 +23,6 @@ pub fn add_routes(edit router: http.Router<access.Bearer>) {
 
 data JobQuery is http.Query { receipt: Code }
 
-data JobHeader is Row {
-  id: Text,
-  branch: Text,
-  vehicle: Text?,
-  started_at: Moment,
-  is_repair: Bool,
-}
-
 data JobPart is Json, Row { part_type: Text, trip: Int }
 
 data JobView is Json {
@@ -43,7 +36,7 @@ data JobView is Json {
 
 // Shows the job that a receipt was put in.
 fn show_job(_: Manager, edit tx: Tx, query: JobQuery) -> JobView {
-  job = error.found(tx.one<JobHeader>("""
+  job = error.found(tx.one<JobRow>("""
     select job.* from {access.jobs()} join {access.job_receipts()} on job_id = job.id
     where receipt_id = {query.receipt}
     """))
