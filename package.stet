@@ -14,7 +14,7 @@ limits src/main.stet
   only src/exchanges may use src/access.Turn.exchanges
   only src/pairs may use src/access.Turn.pairs, src/access.Turn.job_total
   only src/purchases may use src/access.Turn.purchases
-  only src/learning may use src/pairs.Changes.new, src/exchanges.rematch, src/job_rows.replace
+  only src/learning may use src/pairs.Unsaved.new, src/exchanges.rematch, src/job_rows.replace
   only src/job_rows may use src/access.Turn.jobs, src/access.Turn.job_receipts, src/access.Turn.job_parts
 
   // Jobs are made from these tables, so whatever writes to one has to call `learning.relearn`.

@@ -24,7 +24,7 @@ pub fn relearn(turn: Turn, edit tx: Tx, receipt_ids: [Text]) {
   // What's learned while a pair is muted is what would have been learned anyway.
   claim access.mutes never called
 
-  var counts = pairs.Changes.new()
+  var counts = pairs.Unsaved.new()
   for batch in Set.of(receipt_ids).keys().chunks(receipts_per_batch) {
     relearn_batch(turn, edit tx, edit counts, batch)
   }
@@ -34,7 +34,7 @@ pub fn relearn(turn: Turn, edit tx: Tx, receipt_ids: [Text]) {
 
 // A change can move all of its customer's later jobs, but seldom does. So it's followed a stretch
 // at a time, for as long as it makes a difference.
-fn relearn_batch(turn: Turn, edit tx: Tx, edit counts: pairs.Changes, receipt_ids: [Text]) {
+fn relearn_batch(turn: Turn, edit tx: Tx, edit counts: pairs.Unsaved, receipt_ids: [Text]) {
   purchases.refresh(turn, edit tx, receipt_ids)
 
   var changed = Set.of(receipt_ids), look_ahead = first_look_ahead
@@ -53,7 +53,7 @@ fn relearn_batch(turn: Turn, edit tx: Tx, edit counts: pairs.Changes, receipt_id
 fn relearn_stretches(
   turn: Turn,
   edit tx: Tx,
-  edit counts: pairs.Changes,
+  edit counts: pairs.Unsaved,
   changed: Set<Text>,
   look_ahead: Int,
 ) -> Set<Text> {

@@ -1,11 +1,16 @@
 // A counter service that learns which parts belong to the same repair. Any number of copies can
 // share the database. database.stet has the tables, and access.stet says who may do what.
 //
-// catalog.stet, receipts.stet and returns.stet load the store's data. In the same transaction,
-// exchanges.stet finds replacements and learning.stet regroups the sales, both by the rules in
-// jobs.stet, and pairs.stet updates the counts. reminders.stet picks from those by the rules in
-// ranking.stet, and reports.stet reads the jobs. Both leave out the pairs that mutes.stet saves.
-// purchases.stet keeps what each customer bought, for the part that a reminder lists first.
+// Loading: catalog.stet, receipts.stet and returns.stet save the store's data. In the same
+// transaction, exchanges.stet finds replacements and learning.stet regroups the sales, both by the
+// rules in jobs.stet. job_rows.stet saves the jobs, pairs.stet updates their counts, and
+// purchases.stet keeps what each customer bought.
+//
+// Answering: links.stet reads the counts, along with the mutes that mutes.stet saves, and
+// ranking.stet judges them. reminders.stet suggests types for what baskets.stet finds that the
+// customer has, and offers.stet lists their parts from those that fitting.stet finds to fit.
+// reports.stet shows the jobs, and what was forgotten in them.
+//
 // recount.stet checks the counts in the background, and upgrade.stet relearns an earlier release's
 // history at startup.
 

@@ -10,8 +10,8 @@ import ./access
 import ./baskets { Basket }
 import ./fitting
 import ./history
+import ./links
 import ./offers { Offer }
-import ./pairs
 import ./ranking { Candidate, Evidence }
 
 pub fn add_routes(edit router: http.Router<access.Bearer>) {
@@ -80,7 +80,7 @@ fn suggest(edit tx: Tx, types: Set<Text>, vehicle: Text?, customer: Text?) -> Li
   // It's chosen from all that was read, and for this basket.
   claim before ranking.choose(given, basket, allowed) {
     basket == types
-      and any pairs.candidates(_, triggers) returned rows {
+      and any links.candidates(_, triggers) returned rows {
         given == rows and triggers == types.keys()
       }
       and any fitting.types_among(_, _, named) returned found {
@@ -91,7 +91,7 @@ fn suggest(edit tx: Tx, types: Set<Text>, vehicle: Text?, customer: Text?) -> Li
   // No purchase is read until the types have been chosen.
   claim before ranking.choose(_, _, _) { access.purchases never called }
 
-  candidates = pairs.candidates(edit tx, types.keys())
+  candidates = links.candidates(edit tx, types.keys())
   companions = candidates.map(candidate => candidate.companion)
   best = ranking.choose(candidates, types, fitting.types_among(edit tx, companions, vehicle))
   var suggestions = List<Suggestion>()

@@ -9,7 +9,7 @@ import server/verbs { Verbs }
 import ./access { Manager }
 import ./inputs { Code }
 import ./job_rows { JobRow }
-import ./pairs
+import ./links
 import ./ranking { Candidate }
 
 // A chain's report can have hundreds of thousands of parts, each with its causes. The priority
@@ -121,7 +121,7 @@ fn explained_rows(edit tx: Tx, query: ForgottenQuery) -> List<ForgottenRow> {
 
   // Nobody is blamed over a pair that's muted, or that only sells together by chance.
   claim if succeeds {
-    any pairs.calls_with_comebacks(_) returned read_pairs {
+    any links.calls_with_comebacks(_) returned read_pairs {
       every row in result {
         every cause in row.part.after.value {
           any pair in read_pairs {
@@ -135,7 +135,7 @@ fn explained_rows(edit tx: Tx, query: ForgottenQuery) -> List<ForgottenRow> {
     }
   }
 
-  calls = by_companion(pairs.calls_with_comebacks(edit tx))
+  calls = by_companion(links.calls_with_comebacks(edit tx))
   rows = ranked_rows(edit tx, query, calls)
   if not rows.all(row => row.part.is_explained_by(calls)) {
     panic("the query puts each forgotten part down to one type that calls for it")
