@@ -3,7 +3,7 @@ import keys
 import server/access_test { Customer }
 import server/request_search
 import server/scenarios
-import ./shop { admin, give_back, hire, load, receipt, with_server }
+import ./shop { admin, afternoon, give_back, hire, load, morning, receipt, with_server }
 
 with scenarios
 with Keys, keys.KeyChecks = shop.test_keys()
@@ -12,10 +12,10 @@ with Keys, keys.KeyChecks = shop.test_keys()
 fn set_up_branch(name: Str) -> Customer {
   (counter, manager, loader) = (hire(:counter), hire(:manager), hire(:loader))
   shop.load_catalog()
-  var sales = List.filled_by(11, i => receipt("{name}-wiper{i}", "{name}-w{i}", 9h, "wiper-1"))
+  var sales = List.filled_by(11, i => receipt("{name}-wiper{i}", "{name}-w{i}", morning, "wiper-1"))
   for i in 0..5 {
-    sales.push(receipt("{name}-pump{i}", "{name}-p{i}", 9h, "pump-1 hose-1 hose-1"))
-    sales.push(receipt("{name}-gasket{i}", "{name}-p{i}", 15h, "gasket-1"))
+    sales.push(receipt("{name}-pump{i}", "{name}-p{i}", morning, "pump-1 hose-1 hose-1"))
+    sales.push(receipt("{name}-gasket{i}", "{name}-p{i}", afternoon, "gasket-1"))
   }
 
   load("receipts", sales)

@@ -1,6 +1,6 @@
 import keys
 import server/scenarios
-import ./shop { admin, load, post, refusal, stored, with_catalog, with_server }
+import ./shop { admin, load, post, receipt, refusal, stored, utc, with_catalog, with_server }
 
 with scenarios
 with Keys, keys.KeyChecks = shop.test_keys()
@@ -55,7 +55,11 @@ test "fitments can be added, repeated and withdrawn" {
 
 test "new names show in reminders and the report, and only reminders need a part that fits" {
   shop.with_walk_ins(() => {
-    load("receipts", [shop.cy_buys("a", 0h, "pump"), shop.cy_buys("b", 6h, "gasket")])
+    sold_at = utc("2026-03-02 09:00")
+    load("receipts", [
+      receipt("a", "cy", sold_at, "pump", vehicle: none, branch: "south"),
+      receipt("b", "cy", sold_at + 6h, "gasket", vehicle: none, branch: "south"),
+    ])
     load("part_types", [
       shop.PartType { code: "pump", name: "Water pump" },
       shop.PartType { code: "gasket", name: "Pump gasket" },

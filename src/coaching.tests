@@ -1,7 +1,7 @@
 // The owner's cases for muting and the report, which each start from one store of three branches.
 import keys
 import server/scenarios
-import ./shop { Receipt, admin, lift, load, mute }
+import ./shop { Receipt, admin, lift, load, mute, receipt, utc }
 
 with scenarios
 with Keys, keys.KeyChecks = shop.test_keys()
@@ -9,16 +9,16 @@ with Keys, keys.KeyChecks = shop.test_keys()
 // The jobs such as n1 to n4, each with a receipt at 09:00, and any other six hours later.
 fn jobs(branch: Str, from: Int, to: Int, first: Str, later: Str = "") -> List<Receipt> {
   var sales = List<Receipt>()
-  start = if branch == "south" { 105h } else { 81h }
+  start = utc(if branch == "south" { "2027-01-05 09:00" } else { "2027-01-04 09:00" })
   for number in from..=to {
     id = "{branch.first_bytes(1)}{number}"
-    sales.push(shop.receipt(id, id, start, first))
+    sales.push(receipt(id, id, start, first, vehicle: none, branch))
     if not later.is_empty() {
-      sales.push(shop.receipt("{id}-later", id, start + 6h, later))
+      sales.push(receipt("{id}-later", id, start + 6h, later, vehicle: none, branch))
     }
   }
 
-  sales.map(sale => Receipt { ..sale, branch, vehicle: none })
+  sales
 }
 
 fn load_all_but_east() {

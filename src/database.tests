@@ -2,7 +2,7 @@
 import keys
 import sql
 import server/scenarios
-import ./shop { give_back, load, receipt }
+import ./shop { give_back, load, morning, receipt }
 
 with scenarios
 with Keys, keys.KeyChecks = shop.test_keys()
@@ -21,7 +21,7 @@ fn refusal_of(statement: Sql) -> Text {
 
 fn with_return(scene: fn()) {
   shop.with_catalog(() => {
-    load("receipts", [receipt("a", "ann", 9h, "pump-1 hose-1 hose-1 hose-1")])
+    load("receipts", [receipt("a", "ann", morning, "pump-1 hose-1 hose-1 hose-1")])
     load("returns", [give_back("r", "a", "hose-1")])
     scene()
   })
@@ -41,7 +41,7 @@ test "a line's returned units can't differ from its saved returns" {
 
 test "a job can't have a type twice, and a receipt can't be in two jobs" {
   with_return(() => {
-    load("receipts", [receipt("b", "bo", 9h, "belt-1")])
+    load("receipts", [receipt("b", "bo", morning, "belt-1")])
     expect refusal_of("insert into job_part values ('a', 'pump', 2)") == "once_in_each_job"
     expect refusal_of("insert into job_receipt values ('a', 'b')") == "job_receipt_pkey"
   })

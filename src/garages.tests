@@ -2,7 +2,9 @@
 import keys
 import random { Rng }
 import server/scenarios
-import ./shop { Receipt, admin, cy_buys, give_back, load, report, suggested, with_walk_ins }
+import ./shop {
+  Receipt, admin, afternoon, give_back, load, morning, receipt, report, suggested, with_walk_ins,
+}
 
 with scenarios
 with Keys, keys.KeyChecks = shop.test_keys()
@@ -22,13 +24,13 @@ fn pump_reminder() -> Text {
 test "a fourth receipt with no vehicle ends a repair, until it's returned in full" {
   with_walk_ins(() => {
     load("receipts", [
-      cy_buys("a", 0h, "pump"),
-      cy_buys("b", 6h, "gasket"),
-      cy_buys("c", 12h, "wiper"),
+      receipt("a", "cy", morning, "pump", vehicle: none, branch: "south"),
+      receipt("b", "cy", afternoon, "gasket", vehicle: none, branch: "south"),
+      receipt("c", "cy", morning + 12h, "wiper", vehicle: none, branch: "south"),
     ])
     expect report("") == "south: gasket 1/1" and pump_reminder() == `"gasket" 1095 221`
 
-    load("receipts", [cy_buys("d", 18h, "wiper")])
+    load("receipts", [receipt("d", "cy", morning + 18h, "wiper", vehicle: none, branch: "south")])
     expect judged("a") == `false ["a","b","c","d"]`
     expect report("") == "" and pump_reminder() == `"gasket" 1000 220`
 
@@ -41,9 +43,9 @@ test "a fourth receipt with no vehicle ends a repair, until it's returned in ful
 // The first `named` of them are for a civic.
 fn five_receipts(named: Int) -> List<Receipt> {
   skus = ["pump", "gasket", "wiper", "wiper", "wiper"]
-  List.filled_by(5, i => Receipt {
-    ..cy_buys("{i}", 6h * i, skus[i]),
-    vehicle: if i < named { "civic" } else { none },
+  List.filled_by(5, i => {
+    vehicle: Text? = if i < named { "civic" } else { none }
+    receipt("{i}", "cy", morning + 6h * i, skus[i], vehicle, branch: "south")
   })
 }
 
@@ -64,19 +66,17 @@ test "receipts that name no vehicle count even if their job has one" {
   })
 }
 
-fn bought_ago(id: Str, ago: Duration, sku: Str) -> Receipt {
-  Receipt { ..cy_buys(id, 0h, sku), sold_at: Clock.now() - ago }
-}
-
 test "what's on four receipts with no vehicle isn't taken as already bought" {
   with_walk_ins(() => {
     load("receipts", [
-      bought_ago("a", 5h, "gasket"),
-      bought_ago("b", 4h, "wiper"),
-      bought_ago("c", 3h, "wiper"),
+      receipt("a", "cy", Clock.now() - 5h, "gasket", vehicle: none, branch: "south"),
+      receipt("b", "cy", Clock.now() - 4h, "wiper", vehicle: none, branch: "south"),
+      receipt("c", "cy", Clock.now() - 3h, "wiper", vehicle: none, branch: "south"),
     ])
     expect suggested("sku=pump&customer=cy") == "bulb"
-    load("receipts", [bought_ago("d", 2h, "wiper")])
+    load("receipts", [
+      receipt("d", "cy", Clock.now() - 2h, "wiper", vehicle: none, branch: "south"),
+    ])
     expect suggested("sku=pump&customer=cy") == "gasket"
   })
 }
@@ -84,10 +84,10 @@ test "what's on four receipts with no vehicle isn't taken as already bought" {
 test "a fourth receipt that's dated ahead ends a repair, but not yet for a reminder" {
   with_walk_ins(() => {
     load("receipts", [
-      bought_ago("a", 5h, "gasket"),
-      bought_ago("b", 4h, "wiper"),
-      bought_ago("c", 3h, "wiper"),
-      bought_ago("d", -1h, "wiper"),
+      receipt("a", "cy", Clock.now() - 5h, "gasket", vehicle: none, branch: "south"),
+      receipt("b", "cy", Clock.now() - 4h, "wiper", vehicle: none, branch: "south"),
+      receipt("c", "cy", Clock.now() - 3h, "wiper", vehicle: none, branch: "south"),
+      receipt("d", "cy", Clock.now() + 1h, "wiper", vehicle: none, branch: "south"),
     ])
     expect judged("a") == `false ["a","b","c","d"]`
     expect suggested("sku=pump&customer=cy") == "bulb"
@@ -100,20 +100,20 @@ test "a fourth receipt that's dated ahead ends a repair, but not yet for a remin
 const repair_count = 50
 
 // One repair, with nothing forgotten. Towels go on a fifth of the receipts, whatever the repair.
-fn one_repair(edit rng: Rng, id: Str, after: Duration, customer: Text?) -> Receipt {
+fn one_repair(edit rng: Rng, id: Str, sold_at: Moment, customer: Text?) -> Receipt {
   kit = rng.below(repair_count)
   var skus = "main{kit}"
   if rng.below(10) < 6 { skus.add(" seal{kit}") }
   if rng.below(10) < 2 { skus.add(" towel") }
-  Receipt { ..cy_buys(id, after, skus), customer }
+  receipt(id, customer, sold_at, skus, vehicle: none, branch: "south")
 }
 
 // Each day has 100 walk-ins' receipts, and five from each of 20 garages.
 fn day_of_sales(edit rng: Rng, day: Int) -> List<Receipt> {
   List.filled_by(200, i => if i < 100 {
-    one_repair(edit rng, "{day}.{i}", 24h * day + 4m * i, none)
+    one_repair(edit rng, "{day}.{i}", morning + 24h * day + 4m * i, none)
   } else {
-    one_repair(edit rng, "{day}.{i}", 24h * day + 100m * (i % 5), "garage{i / 5}")
+    one_repair(edit rng, "{day}.{i}", morning + 24h * day + 100m * (i % 5), "garage{i / 5}")
   })
 }
 

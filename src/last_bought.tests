@@ -1,36 +1,17 @@
 // The owner's cases for the part that a customer last bought, which each start from one store.
-import json
 import keys
 import tasks
-import time
 import server/scenarios
-import ./shop { Fitment, Part, Receipt, admin, give_back, listed, load }
+import ./shop { Fitment, Part, admin, give_back, listed, load, morning, receipt, utc }
 
 with scenarios
 with Keys, keys.KeyChecks = shop.test_keys()
 
+const june_1 = utc("2026-06-01 09:00")
+
 const for_cy: Str = "sku=P1&vehicle=civic&customer=cy"
 const by_sku: Str = "C1 C2, G01 G02 G03 G04 G05 G06 G07 G08 G09 G10"
 const g12_first: Str = "C1 C2, G12 (2026-03-02) G01 G02 G03 G04 G05 G06 G07 G08 G09"
-
-// A receipt of cy's for the civic, at north, at 09:00 UTC.
-fn sale(id: Str, day: Str, skus: Str) -> Receipt {
-  sold_at = time.parse("{day}T09:00:00Z") else panic("it's a date")
-  Receipt { id, customer: "cy", vehicle: "civic", sold_at, lines: shop.lines(skus) }
-}
-
-// Loads a receipt of cy's at south, with its time exactly as it's written here.
-fn buy_at_south(sold_at: Str, skus: Str) {
-  sent = json.object()
-    .put("id", sold_at)
-    .put("branch", "south")
-    .put("customer", "cy")
-    .put("vehicle", "civic")
-    .put("sold_at", sold_at)
-    .put("lines", shop.lines(skus))
-    .finish()
-  expect admin().post("/receipts", `{"receipts":[` + sent + "]}").status() == 200
-}
 
 fn with_store(scene: fn()) {
   shop.with_server(() => {
@@ -49,10 +30,10 @@ fn with_store(scene: fn()) {
 
     load("receipts", List.filled_by(120, i => {
       skus = if i < 20 { "P1 G01 C1" } else { "W1 B1" }
-      Receipt { ..sale("w{i}", "2026-01-05", skus), customer: none }
+      receipt("w{i}", none, utc("2026-01-05 09:00"), skus)
     }))
 
-    load("receipts", [sale("first", "2026-03-02", "G12")])
+    load("receipts", [receipt("first", "cy", utc("2026-03-02 09:00"), "G12")])
     scene()
     reply = admin().get("/reminders?{for_cy}")
     expect shop.items(reply, "reminders").map(each => reply.int_at("{each}.score")) == [1000, 1000]
@@ -77,8 +58,10 @@ test "case 2: with no customer, another customer or another vehicle, the parts g
 
 test "case 3: the latest purchase at any branch wins, with its date in UTC" {
   with_store(() => {
-    buy_at_south("2026-06-01T22:00:00-05:00", "G05 C2")
-    load("receipts", [sale("late", "2026-04-01", "G11")])
+    load("receipts", [
+      receipt("odd", "cy", morning, "G05 C2", branch: "south").redated("2026-06-01T22:00:00-05:00"),
+    ])
+    load("receipts", [receipt("late", "cy", utc("2026-04-01 09:00"), "G11")])
     expect listed(for_cy)
       == "C2 (2026-06-02) C1, G05 (2026-06-02) G01 G02 G03 G04 G06 G07 G08 G09 G10"
   })
@@ -86,7 +69,7 @@ test "case 3: the latest purchase at any branch wins, with its date in UTC" {
 
 test "case 4: a purchase counts until its last unit is returned" {
   with_store(() => {
-    load("receipts", [sale("a", "2026-06-01", "G05 G05")])
+    load("receipts", [receipt("a", "cy", june_1, "G05 G05")])
     load("returns", [give_back("r", "a", "G05")])
     expect listed(for_cy) == "C1 C2, G05 (2026-06-01) G01 G02 G03 G04 G06 G07 G08 G09 G10"
     load("returns", [give_back("s", "a", "G05")])
@@ -96,7 +79,7 @@ test "case 4: a purchase counts until its last unit is returned" {
 
 test "case 5: of two gaskets on one receipt, the first by SKU wins" {
   with_store(() => {
-    load("receipts", [sale("a", "2026-06-01", "G11 G07")])
+    load("receipts", [receipt("a", "cy", june_1, "G11 G07")])
     expect listed(for_cy) == "C1 C2, G07 (2026-06-01) G01 G02 G03 G04 G05 G06 G08 G09 G10"
   })
 }
@@ -104,8 +87,8 @@ test "case 5: of two gaskets on one receipt, the first by SKU wins" {
 test "case 6: a receipt with no vehicle, or from the future, doesn't count" {
   with_store(() => {
     load("receipts", [
-      Receipt { ..sale("a", "2026-06-01", "G11 C2"), vehicle: none },
-      sale("b", "2099-01-01", "G10"),
+      receipt("a", "cy", june_1, "G11 C2", vehicle: none),
+      receipt("b", "cy", utc("2099-01-01 09:00"), "G10"),
     ])
     expect listed(for_cy) == g12_first
     expect listed("sku=P1&customer=cy") == "C1 C2"
@@ -114,7 +97,7 @@ test "case 6: a receipt with no vehicle, or from the future, doesn't count" {
 
 test "case 7: a part goes by the type that it has now" {
   with_store(() => {
-    load("receipts", [sale("a", "2026-06-01", "G05")])
+    load("receipts", [receipt("a", "cy", june_1, "G05")])
     load("parts", [Part { sku: "G05", part_type: "wiper" }])
     expect listed(for_cy) == "C1 C2, G12 (2026-03-02) G01 G02 G03 G04 G06 G07 G08 G09 G10"
   })
@@ -122,7 +105,7 @@ test "case 7: a part goes by the type that it has now" {
 
 test "a part that was said not to fit isn't offered, and no older one is shown as the last" {
   with_store(() => {
-    load("receipts", [sale("a", "2026-06-01", "G11 C2")])
+    load("receipts", [receipt("a", "cy", june_1, "G11 C2")])
     load("fitments", ["G11", "C2"].map(sku => Fitment { sku, vehicle: "civic", fits: false }))
     expect listed(for_cy) == "C1, G01 G02 G03 G04 G05 G06 G07 G08 G09 G10"
 
@@ -138,8 +121,8 @@ test "buying a part for a vehicle doesn't make it fit" {
     load("parts", [Part { sku: "G13", part_type: "gasket" }])
     load("fitments", [Fitment { sku: "G13", vehicle: "golf" }])
     load("receipts", [
-      sale("a", "2026-06-01", "G13"),
-      Receipt { ..sale("b", "2026-06-01", "G13"), vehicle: "mini" },
+      receipt("a", "cy", june_1, "G13"),
+      receipt("b", "cy", june_1, "G13", vehicle: "mini"),
     ])
     expect listed(for_cy) == by_sku
     expect listed("sku=P1&vehicle=mini&customer=cy") == "C1 C2"
@@ -149,16 +132,18 @@ test "buying a part for a vehicle doesn't make it fit" {
 test "a tie between receipts goes to the first SKU, whatever their ids and order of loading" {
   (one, other) = each(("G11", "G07"), ("G07", "G11"))
   with_store(() => {
-    load("receipts", [sale("a", "2026-06-01", one)])
-    load("receipts", [sale("b", "2026-06-01", other)])
+    load("receipts", [receipt("a", "cy", june_1, one)])
+    load("receipts", [receipt("b", "cy", june_1, other)])
     expect listed(for_cy) == "C1 C2, G07 (2026-06-01) G01 G02 G03 G04 G05 G06 G08 G09 G10"
   })
 }
 
 test "a purchase may be on a stock order, or of any age" {
   with_store(() => {
-    load("receipts", [sale("order", "2026-06-01", "G11 {shop.load_other_types(50)}")])
-    buy_at_south("0001-01-01T00:30:00+01:00", "C2")
+    load("receipts", [receipt("order", "cy", june_1, "G11 {shop.load_other_types(50)}")])
+    load("receipts", [
+      receipt("odd", "cy", morning, "C2", branch: "south").redated("0001-01-01T00:30:00+01:00"),
+    ])
     expect listed(for_cy)
       == "C2 (0000-12-31) C1, G11 (2026-06-01) G01 G02 G03 G04 G05 G06 G07 G08 G09"
   })
@@ -166,14 +151,16 @@ test "a purchase may be on a stock order, or of any age" {
 
 test "a purchase from before the year 0000 in UTC is dated at that year's start" {
   shop.with_walk_ins(() => {
-    buy_at_south("0000-01-01T00:30:00+01:00", "gasket")
+    load("receipts", [
+      receipt("odd", "cy", morning, "gasket", branch: "south").redated("0000-01-01T00:30:00+01:00"),
+    ])
     expect listed("sku=pump&vehicle=civic&customer=cy") == "gasket (0000-01-01)"
   })
 }
 
 test "a receipt has to name the vehicle itself, even if its job does" {
   with_store(() => {
-    load("receipts", [Receipt { ..sale("a", "2026-03-03", "G11"), vehicle: none }])
+    load("receipts", [receipt("a", "cy", utc("2026-03-03 09:00"), "G11", vehicle: none)])
     expect shop.job_of("a") == "first a gasket:1"
     expect listed(for_cy) == g12_first
   })
@@ -181,7 +168,7 @@ test "a receipt has to name the vehicle itself, even if its job does" {
 
 test "a receipt that's dated ahead counts once its time comes" {
   with_store(() => {
-    load("receipts", [Receipt { ..sale("a", "2027-03-01", "G11"), sold_at: Clock.now() + 1m }])
+    load("receipts", [receipt("a", "cy", Clock.now() + 1m, "G11")])
     expect listed(for_cy) == g12_first
 
     // Until its repair is over, the gasket counts as in the basket.
@@ -194,7 +181,7 @@ test "customers who are served at the same time each see their own purchase" {
   with_store(() => {
     _ = tasks.map_index(12, i => {
       (sku, day) = ("G{(i + 1).zero_pad(2)}", "2026-07-{(i + 1).zero_pad(2)}")
-      load("receipts", [Receipt { ..sale("r{i}", day, sku), customer: "cy{i}" }])
+      load("receipts", [receipt("r{i}", "cy{i}", utc("{day} 09:00"), sku)])
       expect listed("{for_cy}{i}").starts_with("C1 C2, {sku} ({day}) G")
     })
 

@@ -2,7 +2,7 @@ import json
 import tasks
 import server/scenarios { anonymous }
 import server/test_db
-import ./shop { admin, hire, issue_token, with_server }
+import ./shop { admin, hire, issue_token, morning, receipt, with_server }
 
 with scenarios
 with Keys, KeyChecks = shop.test_keys()
@@ -89,7 +89,7 @@ test "counter staff, managers and strangers can't load anything" {
 
 test "only managers and admins see jobs and reports" {
   shop.with_catalog(() => {
-    shop.load("receipts", [shop.receipt("a", "ann", 9h, "pump-1")])
+    shop.load("receipts", [receipt("a", "ann", morning, "pump-1")])
     callers = [anonymous(), hire(:counter), hire(:loader), hire(:manager), admin()]
     for path in ["/job?receipt=a", "/forgotten"] {
       expect callers.map(caller => caller.get(path).status()) == [401, 403, 403, 200, 200]

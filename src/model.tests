@@ -5,7 +5,7 @@ import keys
 import random { Rng }
 import time { Date }
 import server/scenarios
-import ./shop { Part, Receipt, Return, admin, load, stored }
+import ./shop { Part, Receipt, Return, admin, load, morning, new_year, stored, utc }
 
 with scenarios
 with Keys, keys.KeyChecks = shop.test_keys()
@@ -369,9 +369,8 @@ fn causes(purchases: [Purchase]) -> List<Cause> {
 
 // ## Random histories
 
-// This is 2027-02-22, so that a scene begins with some jobs still open, and some receipts ahead of
-// it.
-const first_day = Moment.from_seconds(1_803_254_400)
+// A scene begins a week later, with some jobs still open, and some receipts ahead of it.
+const first_day = utc("2027-02-22 00:00")
 
 fn random_type(edit rng: Rng) -> Text { types[rng.below(types.size)] }
 
@@ -440,7 +439,7 @@ fn return_more(edit rng: Rng, edit store: Store) {
 fn load_other_repairs(edit store: Store) {
   sales = List.filled_by(200, i => {
     kit = if i < 5 { "pump-1 gasket-1 belt-1" } else { "wiper-1 towel-1" }
-    shop.receipt("other{i}", "other{i}", 9h, kit)
+    shop.receipt("other{i}", "other{i}", morning, kit)
   })
 
   store.receipts.extend(sales)
@@ -502,7 +501,7 @@ fn given_reminders(sale: Receipt) -> List<Reminder> {
 }
 
 fn sale_now(skus: Str, vehicle: Text?, customer: Text? = none) -> Receipt {
-  Receipt { id: "now", customer, vehicle, sold_at: Clock.now(), lines: shop.lines(skus) }
+  shop.receipt("now", customer, Clock.now(), skus, vehicle)
 }
 
 // Asks about every pair of types, and about a random sale to each customer.
@@ -745,7 +744,7 @@ test "after each change to what fits, the reminders are the model's" {
     var store = new_store()
     store.receipts = List.filled_by(20, i => {
       kit = if i < 8 { "pump-1 belt-1 coolant-1 gasket-1 hose-1" } else { "wiper-1" }
-      shop.receipt("r{i}", "c{i}", 9h, kit)
+      shop.receipt("r{i}", "c{i}", morning, kit)
     })
 
     load("receipts", store.receipts)
@@ -798,7 +797,7 @@ test "after each change to what regulars have bought, the parts are listed as in
     load_other_repairs(edit store)
     store.receipts += List.filled_by(
       20,
-      i => shop.receipt("p{i}", "p{i}", 9h, "pump-1 gasket-1 belt-1"),
+      i => shop.receipt("p{i}", "p{i}", morning, "pump-1 gasket-1 belt-1"),
     )
     load("receipts", store.receipts)
     skus = List.filled_by(30, i => "{if i % 2 == 0 { "g" } else { "G" }}{i}")
@@ -856,7 +855,7 @@ test "after each change to what regulars have bought, the parts are listed as in
 // A garage buys every 30 hours, so its jobs have three receipts each.
 fn garage_receipt(number: Int) -> Receipt {
   kits = ["pump-1 hose-3", "gasket-1 hose-3", "belt-1 hose-3", "hose-3"]
-  shop.receipt("g{number}", "garage", 30h * number, kits[number % 4])
+  shop.receipt("g{number}", "garage", new_year + 30h * number, kits[number % 4])
 }
 
 // A new type is applied to 1,000 receipts at a time, and here a job has some on both sides of that.
@@ -921,20 +920,27 @@ test "changes before a busy hour in quiet histories give the model's jobs" {
     for customer in 0..40 {
       for i in 0..5 {
         store.receipts.push(
-          shop.receipt("p{customer}-{i}", "c{customer}", 20h * (1 + rng.below(9)), "pump-1")
+          shop.receipt(
+            "p{customer}-{i}",
+            "c{customer}",
+            new_year + 20h * (1 + rng.below(9)),
+            "pump-1",
+          )
         )
       }
 
       busy = 90h + 20h * rng.below(4)
       for i in 0..20 {
-        sale = shop.receipt("w{customer}-{i}", "c{customer}", busy + 3m * i, "wiper-2")
+        sale = shop.receipt("w{customer}-{i}", "c{customer}", new_year + busy + 3m * i, "wiper-2")
         store.receipts.push(Receipt { ..sale, vehicle: "f150" })
       }
     }
 
     load("receipts", store.receipts)
-    late =
-      List.filled_by(40, customer => shop.receipt("late{customer}", "c{customer}", 0s, "belt-1"))
+    late = List.filled_by(
+      40,
+      customer => shop.receipt("late{customer}", "c{customer}", new_year, "belt-1"),
+    )
     store.receipts.extend(late)
     load("receipts", late)
     compare_trips(store)

@@ -1,6 +1,6 @@
 import keys
 import server/scenarios
-import ./shop { Receipt, give_back, load, receipt }
+import ./shop { give_back, load, morning, receipt }
 
 with scenarios
 with Keys, keys.KeyChecks = shop.test_keys()
@@ -12,9 +12,9 @@ fn saved() -> Text {
 test "a receipt that names a customer and a vehicle has a row for each type that's kept from it" {
   shop.with_catalog(() => {
     load("receipts", [
-      receipt("a", "ann", 9h, "pump-2 pump-1 hose-1 hose-1"),
-      Receipt { ..receipt("b", "ann", 9h, "belt-1"), vehicle: none },
-      Receipt { ..receipt("c", "ann", 9h, "belt-1"), customer: none },
+      receipt("a", "ann", morning, "pump-2 pump-1 hose-1 hose-1"),
+      receipt("b", "ann", morning, "belt-1", vehicle: none),
+      receipt("c", none, morning, "belt-1"),
     ])
     expect saved() == "a hose hose-1, a pump pump-1"
 

@@ -5,7 +5,7 @@ import tasks
 import server/db
 import server/scenarios { Reply }
 import server/test_db
-import ./shop { admin, cy_buys, hire, with_walk_ins }
+import ./shop { admin, hire, morning, receipt, with_walk_ins }
 
 with scenarios
 with Keys, keys.KeyChecks = shop.test_keys()
@@ -52,7 +52,10 @@ const not_for_reminders: Sql = "lock table job_part"
 const not_for_receipts: Sql = "lock table mute"
 
 fn remind() -> Reply { admin().get("/reminders?sku=pump&customer=cy") }
-fn sell() -> Reply { shop.post("receipts", [cy_buys("a", 0h, "pump")]) }
+
+fn sell() -> Reply {
+  shop.post("receipts", [receipt("a", "cy", morning, "pump", vehicle: none, branch: "south")])
+}
 
 test "forty managers' reports are all answered, and hold up neither a reminder nor a receipt" {
   with_walk_ins(() => {

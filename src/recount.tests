@@ -1,7 +1,7 @@
 import keys
 import sql
 import server/scenarios
-import ./shop { load, receipt, tamper }
+import ./shop { afternoon, load, morning, receipt, tamper }
 
 with scenarios
 with Keys, keys.KeyChecks = shop.test_keys()
@@ -11,9 +11,9 @@ fn with_jobs(scene: fn()) {
   shop.with_unchecked_server(() => {
     shop.load_catalog()
     load("receipts", [
-      receipt("a", "ann", 9h, "pump-1"),
-      receipt("b", "ann", 15h, "gasket-1"),
-      receipt("c", "bo", 9h, "belt-1"),
+      receipt("a", "ann", morning, "pump-1"),
+      receipt("b", "ann", afternoon, "gasket-1"),
+      receipt("c", "bo", morning, "belt-1"),
     ])
     scene()
   })

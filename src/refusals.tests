@@ -2,9 +2,8 @@
 // name its field, and never come from the database.
 import json
 import keys
-import time
 import server/scenarios
-import ./shop { Receipt, admin, cy_buys, post, report, stored, with_walk_ins }
+import ./shop { admin, afternoon, morning, post, receipt, report, stored, utc, with_walk_ins }
 
 with scenarios
 with Keys, keys.KeyChecks = shop.test_keys()
@@ -15,7 +14,7 @@ fn field_at_fault(reply: scenarios.Reply) -> Text {
 }
 
 test "a batch, a code, a name and a report's limit may be at their limits, and no more" {
-  sales = List.filled_by(1001, i => cy_buys("r{i}", 1h * i, "pump"))
+  sales = List.filled_by(1001, i => receipt("r{i}", none, morning, "pump"))
   longest = shop.PartType { code: "é".repeat(50), name: "é".repeat(200) }
   with_walk_ins(() => {
     expect field_at_fault(post("receipts", sales)) == "receipts"
@@ -34,14 +33,16 @@ test "a batch, a code, a name and a report's limit may be at their limits, and n
 
 test "an unknown name is ignored in a query, and refused in a body" {
   with_walk_ins(() => {
-    shop.load("receipts", [cy_buys("a", 0h, "pump"), cy_buys("b", 6h, "gasket")])
+    shop.load("receipts", [
+      receipt("a", "cy", morning, "pump", vehicle: none, branch: "south"),
+      receipt("b", "cy", afternoon, "gasket", vehicle: none, branch: "south"),
+    ])
     shop.load("fitments", [shop.Fitment { sku: "gasket", vehicle: "golf", fits: false }])
     expect shop.suggested("sku=pump&vehicle=civic") == "gasket"
     expect shop.suggested("sku=pump&vehicel=civic") == ""
     expect report("brnach=north") == "south: gasket 1/1"
 
-    batch =
-      json.object().put("receipts", [Receipt { ..cy_buys("c", 0h, "pump"), vehicle: "civic" }])
+    batch = json.object().put("receipts", [receipt("c", "cy", morning, "pump", branch: "south")])
     misspelled = batch.finish().replace("vehicle", "vehicel")
     expect field_at_fault(admin().post("/receipts", misspelled)) == "receipts[0].vehicel"
   })
@@ -49,9 +50,9 @@ test "an unknown name is ignored in a query, and refused in a body" {
 
 test "a NUL is refused by its field, and nothing in its batch is saved" {
   with_walk_ins(() => {
-    padded = Receipt { ..cy_buys("b", 0h, "pump"), customer: "cy\u{0}\u{0}" }
-    expect field_at_fault(post("receipts", [cy_buys("a", 0h, "pump"), padded]))
-      == "receipts[1].customer"
+    good = receipt("a", "cy", morning, "pump", vehicle: none, branch: "south")
+    padded = shop.Receipt { ..good, id: "b", customer: "cy\u{0}\u{0}" }
+    expect field_at_fault(post("receipts", [good, padded])) == "receipts[1].customer"
     expect stored("select id from receipt where branch = 'south'") == ""
 
     expect field_at_fault(post("part_types", [shop.PartType { code: "belt", name: "Belt\u{0}" }]))
@@ -62,11 +63,11 @@ test "a NUL is refused by its field, and nothing in its batch is saved" {
 }
 
 test "a report can be asked for the year 0000" {
-  sold_at = time.parse("0000-06-01T09:00:00Z") else panic("it's a time")
+  sold_at = utc("0000-06-01 09:00")
   with_walk_ins(() => {
     shop.load("receipts", [
-      Receipt { ..cy_buys("a", 0h, "pump"), sold_at },
-      Receipt { ..cy_buys("b", 0h, "gasket"), sold_at: sold_at + 6h },
+      receipt("a", "cy", sold_at, "pump", vehicle: none, branch: "south"),
+      receipt("b", "cy", sold_at + 6h, "gasket", vehicle: none, branch: "south"),
     ])
     expect report("from=0000-01-01&to=0000-12-31") == "south: gasket 1/1"
   })
@@ -152,18 +153,17 @@ const odd_days: List<Text> = [
 // Two jobs start at the day's two ends, and two just outside it. Only the first has a comeback.
 test "a report on any day that a receipt can have counts just that day's jobs" {
   day = odd_days[each(0..odd_days.size)]
-  midnight = time.parse("{day}T00:00:00Z") else panic("it's a time")
+  midnight = utc("{day} 00:00")
   with_walk_ins(() => {
     shop.load("receipts", [
-      Receipt { ..cy_buys("a", 0h, "pump"), sold_at: midnight },
-      Receipt { ..cy_buys("b", 0h, "gasket"), sold_at: midnight + 6h },
+      receipt("a", "cy", midnight, "pump", vehicle: none, branch: "south"),
+      receipt("b", "cy", midnight + 6h, "gasket", vehicle: none, branch: "south"),
     ])
 
     // The offsets reach the moments before 0000 and after 9999.
     for sold_at in ["00:00:59.999+00:01", "23:59:59.999Z", "23:59:00-00:01"] {
-      sale = `{"id":"AT","branch":"south","sold_at":"AT","lines":[{"sku":"gasket","quantity":1}]}`
-      batch = "\{\"receipts\":[{sale.replace("AT", "{day}T{sold_at}")}]}"
-      expect admin().post("/receipts", batch).status() == 200
+      walk_in = receipt(sold_at, none, midnight, "gasket", vehicle: none, branch: "south")
+      shop.load("receipts", [walk_in.redated("{day}T{sold_at}")])
     }
 
     expect report("from={day}&to={day}") == "south: gasket 1/2"

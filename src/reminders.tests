@@ -1,6 +1,8 @@
 import keys
 import server/scenarios
-import ./shop { admin, give_back, lift, load, mute, receipt, refusal, suggested }
+import ./shop {
+  admin, afternoon, give_back, lift, load, morning, mute, new_year, receipt, refusal, suggested,
+}
 
 with scenarios
 with Keys, keys.KeyChecks = shop.test_keys()
@@ -10,12 +12,12 @@ with Keys, keys.KeyChecks = shop.test_keys()
 fn with_history(scene: fn()) {
   var sales = List<shop.Receipt>()
   for i in 0..10 {
-    sales.push(receipt("pump{i}", "p{i}", 9h, "pump-1 coolant-1 towel-1"))
-    sales.push(receipt("gasket{i}", "p{i}", if i < 4 { 15h } else { 9h }, "gasket-1"))
+    sales.push(receipt("pump{i}", "p{i}", morning, "pump-1 coolant-1 towel-1"))
+    sales.push(receipt("gasket{i}", "p{i}", if i < 4 { afternoon } else { morning }, "gasket-1"))
   }
 
   for i in 0..20 {
-    sales.push(receipt("wiper{i}", "w{i}", 9h, "wiper-1 towel-1"))
+    sales.push(receipt("wiper{i}", "w{i}", morning, "wiper-1 towel-1"))
   }
 
   shop.with_catalog(() => {
@@ -80,9 +82,7 @@ test "an empty basket or an unknown SKU is refused" {
 
 test "what a customer has already bought for this job counts as in the basket" {
   with_history(() => {
-    load("receipts", [
-      shop.Receipt { ..receipt("a", "ann", 0s, "pump-1"), sold_at: Clock.now() - 71h },
-    ])
+    load("receipts", [receipt("a", "ann", Clock.now() - 71h, "pump-1")])
     expect suggested("vehicle=civic&sku=gasket-1&customer=ann") == "coolant-1"
     expect suggested("vehicle=civic&sku=towel-1&customer=ann") == "gasket-1 coolant-1"
     expect suggested("vehicle=civic&sku=gasket-1&customer=bo") == "coolant-1 pump-1"
@@ -94,9 +94,7 @@ test "what a customer has already bought for this job counts as in the basket" {
 
 test "a muted pair gives no reminder when its first type is in the open repair" {
   with_history(() => {
-    load("receipts", [
-      shop.Receipt { ..receipt("a", "ann", 0s, "pump-1"), sold_at: Clock.now() - 1h },
-    ])
+    load("receipts", [receipt("a", "ann", Clock.now() - 1h, "pump-1")])
     load("mutes", [mute("pump", "gasket")])
     expect suggested("vehicle=civic&sku=towel-1&customer=ann") == "coolant-1"
 
@@ -112,7 +110,7 @@ test "a mute of everything covers types that are loaded later, and has no except
     load("mutes", [mute("belt")])
     sku = shop.load_other_types(1)
     load("fitments", [shop.Fitment { sku, vehicle: "civic" }])
-    load("receipts", List.filled_by(5, i => receipt("b{i}", "b{i}", 9h, "belt-1 {sku}")))
+    load("receipts", List.filled_by(5, i => receipt("b{i}", "b{i}", morning, "belt-1 {sku}")))
     load("mutes", [lift("belt", sku)])
     expect suggested("vehicle=civic&sku=belt-1") == ""
     load("mutes", [lift("belt")])
@@ -123,8 +121,8 @@ test "a mute of everything covers types that are loaded later, and has no except
 test "a garage's stock order neither hides a repair's reminders nor adds others" {
   with_history(() => {
     others = shop.load_other_types(49)
-    order = receipt("order", "garage", 0s, "gasket-2 belt-2 {others}")
-    load("receipts", [shop.Receipt { ..order, vehicle: none, sold_at: Clock.now() - 24h }])
+    skus = "gasket-2 belt-2 {others}"
+    load("receipts", [receipt("order", "garage", Clock.now() - 24h, skus, vehicle: none)])
     expect suggested("vehicle=civic&sku=pump-1&customer=garage") == "gasket-1 coolant-1"
     expect suggested("vehicle=civic&sku=wiper-1&customer=garage") == ""
 
@@ -141,11 +139,10 @@ test "a job that has grown past 50 types isn't taken as already bought, until on
     shop.load_universal_parts(others.join(" "))
     first_sold = Clock.now() - 5h
     skus = ["gasket {others[..25].join(" ")}", others[25..].join(" "), "t1"]
-    load("receipts", List.filled_by(3, i => shop.Receipt {
-      ..shop.cy_buys("{i}", 0h, skus[i]),
-      vehicle: "civic",
-      sold_at: first_sold + 1h * i,
-    }))
+    load(
+      "receipts",
+      List.filled_by(3, i => receipt("{i}", "cy", first_sold + 1h * i, skus[i], branch: "south")),
+    )
 
     job = admin().get("/job?receipt=0")
     expect job.json_at("receipts") == `["0","1","2"]` and job.json_at("is_repair") == "false"
@@ -159,10 +156,10 @@ test "a job that has grown past 50 types isn't taken as already bought, until on
 }
 
 test "many one-item sales don't make an item that goes with every repair look linked to one" {
-  var sales = List.filled_by(60, i => receipt("w{i}", "w{i}", 9h, "wiper-1"))
+  var sales = List.filled_by(60, i => receipt("w{i}", "w{i}", morning, "wiper-1"))
   for i in 0..10 {
-    sales.push(receipt("p{i}", "p{i}", 9h, "pump-1 gasket-1 towel-1"))
-    sales.push(receipt("b{i}", "b{i}", 9h, "belt-1 hose-1 towel-1"))
+    sales.push(receipt("p{i}", "p{i}", morning, "pump-1 gasket-1 towel-1"))
+    sales.push(receipt("b{i}", "b{i}", morning, "belt-1 hose-1 towel-1"))
   }
 
   shop.with_catalog(() => {
@@ -172,13 +169,17 @@ test "many one-item sales don't make an item that goes with every repair look li
 }
 
 test "towels aren't suggested for a rare repair that had them a few times by luck" {
-  var sales = List.filled_by(600, i => receipt("w{i}", "w{i}", 9h, "wiper-1"))
+  var sales = List.filled_by(600, i => receipt("w{i}", "w{i}", morning, "wiper-1"))
   for i in 0..100 {
-    sales.push(receipt("b{i}", "b{i}", 9h, "belt-1 hose-1 {if i < 30 { "towel-1" } else { "" }}"))
+    sales.push(
+      receipt("b{i}", "b{i}", morning, "belt-1 hose-1 {if i < 30 { "towel-1" } else { "" }}")
+    )
   }
 
   for i in 0..8 {
-    sales.push(receipt("p{i}", "p{i}", 9h, "pump-1 gasket-1 {if i < 5 { "towel-1" } else { "" }}"))
+    sales.push(
+      receipt("p{i}", "p{i}", morning, "pump-1 gasket-1 {if i < 5 { "towel-1" } else { "" }}")
+    )
   }
 
   shop.with_catalog(() => {
@@ -188,11 +189,11 @@ test "towels aren't suggested for a rare repair that had them a few times by luc
 }
 
 test "towels that go with every repair don't call for the commonest repair's parts" {
-  var sales = List.filled_by(200, i => receipt("w{i}", "w{i}", 9h, "wiper-1"))
+  var sales = List.filled_by(200, i => receipt("w{i}", "w{i}", morning, "wiper-1"))
   for i in 0..10 {
-    sales.push(receipt("p{i}", "p{i}", 9h, "pump-1 gasket-1 towel-1"))
-    sales.push(receipt("b{i}", "b{i}", 9h, "belt-1 hose-1 towel-1"))
-    sales.push(receipt("c{i}", "c{i}", 9h, "coolant-1 towel-1"))
+    sales.push(receipt("p{i}", "p{i}", morning, "pump-1 gasket-1 towel-1"))
+    sales.push(receipt("b{i}", "b{i}", morning, "belt-1 hose-1 towel-1"))
+    sales.push(receipt("c{i}", "c{i}", morning, "coolant-1 towel-1"))
   }
 
   shop.with_catalog(() => {
@@ -217,14 +218,14 @@ test "a reminder lists the first ten parts that fit" {
 // The query leaves out rare pairs before `choose` sees them. The model's histories are too short to
 // have a pair near its limit.
 test "five comebacks are just enough for a reminder in 150 jobs, and not in 151" {
-  var sales = List.filled_by(1000, i => receipt("w{i}", "w{i}", 9h, "wiper-1"))
-  for i in 0..150 { sales.push(receipt("p{i}", "p{i}", 9h, "pump-1")) }
-  for i in 0..5 { sales.push(receipt("g{i}", "p{i}", 15h, "gasket-1")) }
+  var sales = List.filled_by(1000, i => receipt("w{i}", "w{i}", morning, "wiper-1"))
+  for i in 0..150 { sales.push(receipt("p{i}", "p{i}", morning, "pump-1")) }
+  for i in 0..5 { sales.push(receipt("g{i}", "p{i}", afternoon, "gasket-1")) }
 
   shop.with_catalog(() => {
     for batch in sales.chunks(1000) { load("receipts", batch) }
     expect suggested("vehicle=civic&sku=pump-1") == "gasket-1"
-    load("receipts", [receipt("a", "ann", 9h, "pump-1")])
+    load("receipts", [receipt("a", "ann", morning, "pump-1")])
     expect suggested("vehicle=civic&sku=pump-1") == ""
   })
 }

@@ -1,23 +1,23 @@
 import keys
 import server/scenarios
-import ./shop { admin, give_back, load, receipt, report }
+import ./shop { admin, afternoon, give_back, load, morning, receipt, report, utc }
 
 with scenarios
 with Keys, keys.KeyChecks = shop.test_keys()
 
-fn at_south(take sale: shop.Receipt) -> shop.Receipt { shop.Receipt { ..sale, branch: "south" } }
+const midnight = utc("2027-01-02 00:00")
 
 fn with_comebacks(scene: fn()) {
   shop.with_catalog(() => {
     shop.load_links("pump-1 gasket-1 belt-1 hose-1", "wiper-1")
     load("receipts", [
-      receipt("a1", "ann", 9h, "pump-1"),
-      receipt("a2", "ann", 15h, "gasket-1 gasket-1 belt-1 pump-1"),
-      receipt("b1", "bo", 24h, "pump-1"),
-      at_south(receipt("b2", "bo", 30h, "gasket-1")),
-      receipt("c1", "cy", 9h, "pump-1 gasket-1"),
-      at_south(receipt("d1", "di", 24h - 1s, "pump-1")),
-      at_south(receipt("d2", "di", 30h, "hose-1")),
+      receipt("a1", "ann", morning, "pump-1"),
+      receipt("a2", "ann", afternoon, "gasket-1 gasket-1 belt-1 pump-1"),
+      receipt("b1", "bo", midnight, "pump-1"),
+      receipt("b2", "bo", midnight + 6h, "gasket-1", branch: "south"),
+      receipt("c1", "cy", morning, "pump-1 gasket-1"),
+      receipt("d1", "di", midnight - 1s, "pump-1", branch: "south"),
+      receipt("d2", "di", midnight + 6h, "hose-1", branch: "south"),
     ])
     scene()
   })
@@ -48,7 +48,7 @@ test "the report can be narrowed by branch, date and length" {
 test "a job isn't reported while it has over 50 types" {
   with_comebacks(() => {
     others = shop.load_other_types(49)
-    load("receipts", [receipt("d3", "di", 24h, others)])
+    load("receipts", [receipt("d3", "di", midnight, others)])
     expect report("branch=south") == ""
     load("returns", [give_back("r", "d3", "t0")])
     expect report("branch=south") == "south: hose 1/1"
@@ -56,10 +56,13 @@ test "a job isn't reported while it has over 50 types" {
 }
 
 test "a link that's too weak for a reminder, to a part that fits nothing, still counts" {
-  var sales = List.filled_by(1000, i => receipt("w{i}", "w{i}", 9h, "wiper-1"))
-  for i in 0..151 { sales.push(receipt("p{i}", "p{i}", 9h + 1m * i, "pump-1")) }
+  var sales = List.filled_by(1000, i => receipt("w{i}", "w{i}", morning, "wiper-1"))
+  for i in 0..151 {
+    sales.push(receipt("p{i}", "p{i}", morning + 1m * i, "pump-1"))
+  }
+
   for i in 0..5 {
-    sales.push(receipt("t{i}", "p{i}", if i < 4 { 15h } else { 9h }, "t0"))
+    sales.push(receipt("t{i}", "p{i}", if i < 4 { afternoon } else { morning }, "t0"))
   }
 
   shop.with_catalog(() => {
@@ -77,7 +80,10 @@ test "a type's code may look like JSON, or like a place in a list" {
     load("part_types", [first, later].map(code => shop.PartType { code, name: code }))
     load("parts", [first, later].map(code => shop.Part { sku: code, part_type: code }))
     shop.load_links("{first} {later}", "wiper-1")
-    load("receipts", [receipt("NULL", "ann", 9h, first), receipt("b", "ann", 15h, later)])
+    load("receipts", [
+      receipt("NULL", "ann", morning, first),
+      receipt("b", "ann", afternoon, later),
+    ])
     expect report("") == "north: 0 1/1"
     expect admin().get("/forgotten").json_at("branches.0.parts.0.after.0")
       == json.encode(Cause { part_type: first, name: first, forgotten: 1, receipts: ["NULL"] })

@@ -1,14 +1,14 @@
 import keys
 import tasks
 import server/scenarios
-import ./shop { give_back, load, post, receipt, refusal, stored }
+import ./shop { give_back, load, morning, post, receipt, refusal, stored }
 
 with scenarios
 with Keys, keys.KeyChecks = shop.test_keys()
 
 fn with_sale(scene: fn()) {
   shop.with_catalog(() => {
-    load("receipts", [receipt("a", "ann", 9h, "pump-1 hose-1 hose-1")])
+    load("receipts", [receipt("a", "ann", morning, "pump-1 hose-1 hose-1")])
     scene()
   })
 }

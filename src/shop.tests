@@ -2,6 +2,7 @@
 import json { Json }
 import keys { FakeKeys }
 import sql
+import time
 import server/db { Schema }
 import server/scenarios { Reply, TestClient, as_user }
 import server/test_db
@@ -149,41 +150,54 @@ pub data Receipt is Json {
 // One line for each word, as in "pump-1 gasket-1".
 pub fn lines(skus: Str) -> List<Line> { skus.words().map(sku => Line { sku, quantity: 1 }) }
 
-// A sale for a civic, `after` the start of 2027-01-01.
-pub fn receipt(id: Str, customer: Str, after: Duration, skus: Str) -> Receipt {
-  sold_at = Moment.from_seconds(1_798_761_600) + after
-  Receipt { id, customer, vehicle: "civic", sold_at, lines: lines(skus) }
+// A time in UTC, as in "2027-01-04 09:00".
+pub fn utc(day_and_time: Str) -> Moment {
+  time.parse("{day_and_time.replace(" ", "T")}:00Z") else panic("it's a day and a time")
+}
+
+// Three times on one day, two months before a scene's clock starts.
+pub const new_year = utc("2027-01-01 00:00")
+pub const morning = utc("2027-01-01 09:00")
+pub const afternoon = utc("2027-01-01 15:00")
+
+// A receipt for one unit of each word in `skus`. With no customer, it's a walk-in's.
+pub fn receipt(
+  id: Str,
+  customer: Text?,
+  sold_at: Moment,
+  skus: Str,
+  vehicle: Text? = "civic",
+  branch: Str = "north",
+) -> Receipt {
+  Receipt { id, branch, customer, vehicle, sold_at, lines: lines(skus) }
+}
+
+// The receipt with another time, which is sent exactly as it's written, with its offset and digits.
+pub fn Receipt.redated(self, sold_at: Str) -> json.Tree {
+  var sent = json.decode<json.Tree>(json.encode(self)) catch e { panic("{e}") }
+  _ = sent.put("sold_at", :text(sold_at))
+  sent
 }
 
 // Loads enough one-trip repairs at a branch of their own for the types of `kit` to be linked.
 pub fn load_links(kit: Str, unrelated: Str) {
-  sales = List.filled_by(
-    100,
-    i => receipt("link{i}", "link{i}", 0s, if i < 10 { kit } else { unrelated }),
-  )
-  load("receipts", sales.map(sale => Receipt { ..sale, branch: "depot" }))
+  load("receipts", List.filled_by(100, i => {
+    skus = if i < 10 { kit } else { unrelated }
+    receipt("link{i}", "link{i}", new_year, skus, branch: "depot")
+  }))
 }
 
 // On 2026-01-05, twenty walk-ins each bought a pump and a gasket, and 200 a wiper and a bulb.
 pub fn with_walk_ins(scene: fn()) {
   with_server(() => {
     load_universal_parts("pump gasket wiper bulb")
-    load("receipts", List.filled_by(220, i => Receipt {
-      id: "walk-in{i}",
-      customer: none,
-      vehicle: none,
-      sold_at: Moment.from_seconds(1_767_603_600),
-      lines: lines(if i < 20 { "pump gasket" } else { "wiper bulb" }),
+    load("receipts", List.filled_by(220, i => {
+      skus = if i < 20 { "pump gasket" } else { "wiper bulb" }
+      receipt("walk-in{i}", none, utc("2026-01-05 09:00"), skus, vehicle: none)
     }))
 
     scene()
   })
-}
-
-// A sale at south that names no vehicle, `after` 2026-03-02 09:00.
-pub fn cy_buys(id: Str, after: Duration, skus: Str) -> Receipt {
-  sold_at = Moment.from_seconds(1_772_442_000) + after
-  Receipt { id, branch: "south", customer: "cy", vehicle: none, sold_at, lines: lines(skus) }
 }
 
 pub data Return is Json { id: Text, receipt: Text, lines: List<Line> }

@@ -3,7 +3,7 @@
 import keys
 import server/scenarios
 import server/test_db
-import ./shop { Part, Receipt, load, receipt, stored, with_catalog }
+import ./shop { Part, Receipt, load, morning, new_year, receipt, stored, with_catalog }
 
 with scenarios
 with Keys, keys.KeyChecks = shop.test_keys()
@@ -28,7 +28,7 @@ fn watch_writes() {
 
 test "a best seller's new type is written to each count that it changes just once" {
   set_time_limit(5m)
-  sales = List.filled_by(2100, i => receipt("r{i}", "c{i}", 9h, "pump-1 towel-1"))
+  sales = List.filled_by(2100, i => receipt("r{i}", "c{i}", morning, "pump-1 towel-1"))
   with_catalog(() => {
     for batch in sales.chunks(1000) { load("receipts", batch) }
     watch_writes()
@@ -46,17 +46,17 @@ fn count_job_writes() -> Text {
 // A garage's hourly receipts, each with a type of its own. They're all in one job.
 fn load_job(size: Size, vehicle: Text?) {
   _ = shop.load_other_types(size)
-  load("receipts", List.filled_by(size, i => Receipt {
-    ..receipt("g{i}", "garage", 1h * i, "t{i}"),
-    vehicle,
-  }))
+  load(
+    "receipts",
+    List.filled_by(size, i => receipt("g{i}", "garage", new_year + 1h * i, "t{i}", vehicle)),
+  )
 }
 
 test "a garage's sixteenth receipt with no vehicle doesn't rewrite the other fifteen" {
   with_catalog(() => {
     load_job(15, none)
     watch_writes()
-    load("receipts", [Receipt { ..receipt("new", "garage", 70h, "pump-1"), vehicle: none }])
+    load("receipts", [receipt("new", "garage", new_year + 70h, "pump-1", vehicle: none)])
     expect count_job_writes() == "2"
   })
 }
@@ -87,11 +87,11 @@ type Change =
   | new_name
 
 fn Change.make(self, vehicle: Text?) {
-  sale = Receipt { ..receipt("new", "garage", 70h, "pump-1"), vehicle }
+  sale = receipt("new", "garage", new_year + 70h, "pump-1", vehicle)
   match self {
     :new_receipt => load("receipts", [sale])
-    :late_receipt => load("receipts", [Receipt { ..sale, sold_at: sale.sold_at - 68h - 30m }])
-    :first_receipt => load("receipts", [Receipt { ..sale, sold_at: sale.sold_at - 71h }])
+    :late_receipt => load("receipts", [Receipt { ..sale, sold_at: new_year + 90m }])
+    :first_receipt => load("receipts", [Receipt { ..sale, sold_at: new_year - 1h }])
     :names_vehicle => load("receipts", [Receipt { ..sale, vehicle: "civic" }])
     :returned => load("returns", [shop.give_back("r", "g1", "t1")])
     :new_type => load("parts", [Part { sku: "t1", part_type: "pump" }])
