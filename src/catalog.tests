@@ -1,6 +1,7 @@
 import keys
 import server/scenarios
 import ./shop { admin, load, post, receipt, refusal, stored, utc, with_catalog, with_server }
+import ./stores { with_walk_ins }
 
 with scenarios
 with Keys, keys.KeyChecks = shop.test_keys()
@@ -54,7 +55,7 @@ test "fitments can be added, repeated and withdrawn" {
 }
 
 test "new names show in reminders and the report, and only reminders need a part that fits" {
-  shop.with_walk_ins(() => {
+  with_walk_ins(() => {
     sold_at = utc("2026-03-02 09:00")
     load("receipts", [
       receipt("a", "cy", sold_at, "pump", vehicle: none, branch: "south"),

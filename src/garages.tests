@@ -2,9 +2,8 @@
 import keys
 import random { Rng }
 import server/scenarios
-import ./shop {
-  Receipt, admin, afternoon, give_back, load, morning, receipt, report, suggested, with_walk_ins,
-}
+import ./shop { Receipt, admin, afternoon, give_back, load, morning, receipt, report, suggested }
+import ./stores { with_walk_ins }
 
 with scenarios
 with Keys, keys.KeyChecks = shop.test_keys()

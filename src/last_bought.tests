@@ -3,6 +3,7 @@ import keys
 import tasks
 import server/scenarios
 import ./shop { Fitment, Part, admin, give_back, listed, load, morning, receipt, utc }
+import ./stores { with_walk_ins }
 
 with scenarios
 with Keys, keys.KeyChecks = shop.test_keys()
@@ -150,7 +151,7 @@ test "a purchase may be on a stock order, or of any age" {
 }
 
 test "a purchase from before the year 0000 in UTC is dated at that year's start" {
-  shop.with_walk_ins(() => {
+  with_walk_ins(() => {
     load("receipts", [
       receipt("odd", "cy", morning, "gasket", branch: "south").redated("0000-01-01T00:30:00+01:00"),
     ])

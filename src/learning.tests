@@ -5,6 +5,7 @@ import server/test_db
 import ./shop {
   admin, afternoon, give_back, job_of, load, morning, new_year, receipt, with_catalog,
 }
+import ./stores { with_gasket_comebacks }
 
 with scenarios
 with Keys, keys.KeyChecks = shop.test_keys()
@@ -89,5 +90,16 @@ test "a job that's broken up at the end of a stretch loses none of its later rec
     load("receipts", sales)
     load("receipts", [receipt("c0", "garage", new_year, "pump-1")])
     for i in 0..40 by 2 { expect job_of("c{i}") == "c{i} c{i + 1} pump:1" }
+  })
+}
+
+// The f150's receipts end a stretch, when the only altered job that's still open is a new one.
+test "a job that a late receipt sets going takes in receipts beyond the first stretch" {
+  pumps = [40, 100, 160].map(hour => receipt("p{hour}", "cy", morning + 1h * hour, "P1"))
+  wipers = List.filled_by(20, i => receipt("w{i}", "cy", morning + 120h + 1h * i, "W1", "f150"))
+  with_gasket_comebacks(() => {
+    load("receipts", pumps + wipers)
+    load("receipts", [receipt("p0", "cy", morning, "P1")])
+    expect job_of("p0") == "p0 p40 pump:1" and job_of("p160") == "p100 p160 pump:1"
   })
 }

@@ -1,7 +1,10 @@
 import keys
 import tasks
 import server/scenarios
-import ./shop { admin, hire, lift, load, mute, post, refusal, with_catalog }
+import ./shop {
+  admin, hire, lift, load, morning, mute, post, receipt, refusal, suggested, with_catalog,
+}
+import ./stores { with_pumps_and_towels, with_walk_ins }
 
 with scenarios
 with Keys, keys.KeyChecks = shop.test_keys()
@@ -64,7 +67,7 @@ test "a batch that's refused names its field, and sets and lifts nothing" {
 test "a part_type of null is the same as none, so it mutes everything" {
   with_null = `{"because_of":"pump","part_type":null}`
   with_none = `{"because_of":"pump","muted":false}`
-  shop.with_walk_ins(() => {
+  with_walk_ins(() => {
     expect refusal(admin().post("/mutes", "\{\"mutes\":[{with_null},{with_none}]}"))
       == "400 repeated mutes[1]"
     expect shop.suggested("sku=pump") == "gasket"
@@ -95,5 +98,31 @@ test "opposite batches that are sent at once are each saved whole, whatever fail
     expect listed() is "pump:all" | "belt:hose"
     load("mutes", batches[1])
     expect listed() == "belt:hose"
+  })
+}
+
+test "a muted pair gives no reminder when its first type is in the open repair" {
+  with_pumps_and_towels(() => {
+    load("receipts", [receipt("a", "ann", Clock.now() - 1h, "pump-1")])
+    load("mutes", [mute("pump", "gasket")])
+    expect suggested("vehicle=civic&sku=towel-1&customer=ann") == "coolant-1"
+
+    // A pump that calls for nothing has still been bought.
+    load("mutes", [mute("pump")])
+    expect suggested("vehicle=civic&sku=towel-1&customer=ann") == ""
+    expect suggested("vehicle=civic&sku=gasket-1&customer=ann") == "coolant-1"
+  })
+}
+
+test "a mute of everything covers types that are loaded later, and has no exceptions" {
+  with_pumps_and_towels(() => {
+    load("mutes", [mute("belt")])
+    sku = shop.load_other_types(1)
+    load("fitments", [shop.Fitment { sku, vehicle: "civic" }])
+    load("receipts", List.filled_by(5, i => receipt("b{i}", "b{i}", morning, "belt-1 {sku}")))
+    load("mutes", [lift("belt", sku)])
+    expect suggested("vehicle=civic&sku=belt-1") == ""
+    load("mutes", [lift("belt")])
+    expect suggested("vehicle=civic&sku=belt-1") == sku
   })
 }

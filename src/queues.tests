@@ -5,7 +5,8 @@ import tasks
 import server/db
 import server/scenarios { Reply }
 import server/test_db
-import ./shop { admin, hire, morning, receipt, with_walk_ins }
+import ./shop { admin, hire, morning, receipt }
+import ./stores { with_walk_ins }
 
 with scenarios
 with Keys, keys.KeyChecks = shop.test_keys()

@@ -3,7 +3,8 @@
 import json
 import keys
 import server/scenarios
-import ./shop { admin, afternoon, morning, post, receipt, report, stored, utc, with_walk_ins }
+import ./shop { admin, afternoon, morning, post, receipt, report, stored, utc }
+import ./stores { with_walk_ins }
 
 with scenarios
 with Keys, keys.KeyChecks = shop.test_keys()

@@ -187,19 +187,6 @@ pub fn load_links(kit: Str, unrelated: Str) {
   }))
 }
 
-// On 2026-01-05, twenty walk-ins each bought a pump and a gasket, and 200 a wiper and a bulb.
-pub fn with_walk_ins(scene: fn()) {
-  with_server(() => {
-    load_universal_parts("pump gasket wiper bulb")
-    load("receipts", List.filled_by(220, i => {
-      skus = if i < 20 { "pump gasket" } else { "wiper bulb" }
-      receipt("walk-in{i}", none, utc("2026-01-05 09:00"), skus, vehicle: none)
-    }))
-
-    scene()
-  })
-}
-
 pub data Return is Json { id: Text, receipt: Text, lines: List<Line> }
 
 pub fn give_back(id: Str, receipt_id: Str, skus: Str) -> Return {
