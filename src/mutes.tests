@@ -2,15 +2,16 @@ import keys
 import tasks
 import server/scenarios
 import ./shop {
-  admin, hire, lift, load, morning, mute, post, receipt, refusal, suggested, with_catalog,
+  admin, detailed_report, hire, lift, load, morning, mute, post, receipt, refusal, report,
+  suggested, with_catalog,
 }
-import ./stores { with_pumps_and_towels, with_walk_ins }
+import ./stores { three_branch_report, with_pumps_and_towels, with_three_branches, with_walk_ins }
 
 with scenarios
 with Keys, keys.KeyChecks = shop.test_keys()
 
 // The mutes in force, as in "pump:all pump:gasket".
-fn listed() -> Text {
+fn mutes_in_force() -> Text {
   in_force = json.decode<InForce>(admin().get("/mutes").body) catch e { panic("{e}") }
   in_force.mutes.map(each => "{each.because_of}:{each.part_type else "all"}").join(" ")
 }
@@ -24,7 +25,7 @@ test "a manager's mutes are listed by their codes, with a mute of everything fir
       == `[{"because_of":"pump"},{"because_of":"pump","part_type":"belt"}]`
 
     load("mutes", [mute("pump", "wiper"), mute("pump", "hose"), mute("belt", "towel")])
-    expect listed() == "belt:towel pump:all pump:belt pump:hose pump:wiper"
+    expect mutes_in_force() == "belt:towel pump:all pump:belt pump:hose pump:wiper"
   })
 }
 
@@ -32,9 +33,9 @@ test "each mute is lifted by itself, and lifting what isn't muted does nothing" 
   with_catalog(() => {
     load("mutes", [mute("pump", "belt"), mute("pump", "hose"), mute("belt", "pump"), mute("pump")])
     load("mutes", [lift("pump", "belt"), lift("pump", "wiper"), lift("belt"), mute("hose")])
-    expect listed() == "belt:pump hose:all pump:all pump:hose"
+    expect mutes_in_force() == "belt:pump hose:all pump:all pump:hose"
     load("mutes", [lift("pump")])
-    expect listed() == "belt:pump hose:all pump:hose"
+    expect mutes_in_force() == "belt:pump hose:all pump:hose"
   })
 }
 
@@ -53,14 +54,14 @@ test "a batch that's refused names its field, and sets and lifts nothing" {
       expect refusal(post("mutes", [mute("pump", "gasket"), bad])) == why
     }
 
-    expect listed() == ""
+    expect mutes_in_force() == ""
 
     load("mutes", [mute("pump", "gasket")])
     for (bad, why) in refused {
       expect refusal(post("mutes", [lift("pump", "gasket"), bad])) == why
     }
 
-    expect listed() == "pump:gasket"
+    expect mutes_in_force() == "pump:gasket"
   })
 }
 
@@ -70,11 +71,11 @@ test "a part_type of null is the same as none, so it mutes everything" {
   with_walk_ins(() => {
     expect refusal(admin().post("/mutes", "\{\"mutes\":[{with_null},{with_none}]}"))
       == "400 repeated mutes[1]"
-    expect shop.suggested("sku=pump") == "gasket"
+    expect suggested("sku=pump") == "gasket"
 
     expect admin().post("/mutes", "\{\"mutes\":[{with_null}]}").body == `{"saved":1}`
     expect admin().get("/mutes").json_at("mutes") == `[{"because_of":"pump"}]`
-    expect shop.suggested("sku=pump") == ""
+    expect suggested("sku=pump") == ""
   })
 }
 
@@ -85,7 +86,7 @@ test "a counter and a loader can neither see mutes nor set them" {
       expect caller.post("/mutes", `{"mutes":[{"because_of":"pump"}]}`).status() == 403
     }
 
-    expect listed() == ""
+    expect mutes_in_force() == ""
   })
 }
 
@@ -95,9 +96,9 @@ test "opposite batches that are sent at once are each saved whole, whatever fail
   with_catalog(() => {
     load("mutes", batches[0])
     simulate(() => { _ = tasks.map_index(2, i => post("mutes", batches[i])) })
-    expect listed() is "pump:all" | "belt:hose"
+    expect mutes_in_force() is "pump:all" | "belt:hose"
     load("mutes", batches[1])
-    expect listed() == "belt:hose"
+    expect mutes_in_force() == "belt:hose"
   })
 }
 
@@ -124,5 +125,52 @@ test "a mute of everything covers types that are loaded later, and has no except
     expect suggested("vehicle=civic&sku=belt-1") == ""
     load("mutes", [lift("belt")])
     expect suggested("vehicle=civic&sku=belt-1") == sku
+  })
+}
+
+test "a part whose cause is muted is put down to the next, or isn't forgotten" {
+  with_three_branches(() => {
+    load("mutes", [mute("pump", "gasket")])
+    expect detailed_report("")[0]
+      == "north gasket 5/9, elsewhere 0/10, excess 5: coolant 5 (n1 n2 n3)"
+    expect detailed_report("")[1..] == three_branch_report[1..4]
+  })
+}
+
+// The first reminder, as in "gasket because of pump, 1736".
+fn best_reminder(query: Str) -> Text {
+  reply = admin().get("/reminders?{query}")
+  "{reply.text_at("reminders.0.part_type")} because of {reply.text_at("reminders.0.because_of")}, "
+    + "{reply.int_at("reminders.0.score")}"
+}
+
+test "a part is offered because of another type, until that pair is muted too" {
+  with_three_branches(() => {
+    expect best_reminder("sku=P&sku=C") == "gasket because of coolant, 1769"
+    load("mutes", [mute("coolant", "gasket")])
+    expect best_reminder("sku=P&sku=C") == "gasket because of pump, 1736"
+    expect admin().get("/reminders?sku=P&sku=C").json_at("reminders.0")
+      == admin().get("/reminders?sku=P").json_at("reminders.0")
+
+    load("mutes", [mute("pump", "gasket")])
+    expect suggested("sku=P&sku=C") == "" and suggested("sku=G") == "C P"
+    expect detailed_report("") == three_branch_report[1..4]
+  })
+}
+
+test "a mute of everything and a mute of one pair outlast a restart, and are lifted separately" {
+  with_three_branches(() => {
+    load("mutes", [mute("coolant", "pump"), mute("coolant")])
+    scenarios.kill()
+    scenarios.start([])
+    expect admin().get("/mutes").json_at("mutes")
+      == `[{"because_of":"coolant"},{"because_of":"coolant","part_type":"pump"}]`
+    expect suggested("sku=C") == "" and suggested("sku=P") == "G C"
+    expect report("branch=north") == "north: gasket 6/9, coolant 2/7"
+
+    load("mutes", [lift("coolant")])
+    expect suggested("sku=C") == "G"
+    load("mutes", [lift("coolant", "pump")])
+    expect suggested("sku=C") == "G P" and detailed_report("") == three_branch_report
   })
 }

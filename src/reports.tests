@@ -1,6 +1,7 @@
 import keys
 import server/scenarios
-import ./shop { admin, afternoon, give_back, load, morning, receipt, report, utc }
+import ./shop { admin, afternoon, detailed_report, give_back, load, morning, receipt, report, utc }
+import ./stores { load_east, load_north_and_south, three_branch_report, with_three_branches }
 
 with scenarios
 with Keys, keys.KeyChecks = shop.test_keys()
@@ -87,5 +88,48 @@ test "a type's code may look like JSON, or like a place in a list" {
     expect report("") == "north: 0 1/1"
     expect admin().get("/forgotten").json_at("branches.0.parts.0.after.0")
       == json.encode(Cause { part_type: first, name: first, forgotten: 1, receipts: ["NULL"] })
+  })
+}
+
+test "the report is empty until there are links, and then has just what's called for" {
+  shop.with_server(() => {
+    load_north_and_south()
+    expect admin().get("/forgotten").json_at("branches") == "[]"
+    load_east()
+    expect detailed_report("") == three_branch_report
+  })
+}
+
+test "a branch, a limit and an order pick parts, and leave their figures alone" {
+  with_three_branches(() => {
+    expect detailed_report("branch=north&limit=2") == three_branch_report[..2]
+    expect detailed_report("branch=north&limit=2&order=excess")
+      == [three_branch_report[0], three_branch_report[2]]
+    expect detailed_report("order=forgotten") == three_branch_report
+    for bad in ["worst", "Excess", ""] {
+      expect admin().get("/forgotten?order={bad}").status() == 400
+    }
+
+    expect admin().get("/forgotten?branch=south&limit=1").json_at("branches")
+      == `[{"branch":"south","parts":[{"part_type":"coolant","name":"COOLANT","forgotten":6,"jobs":6,`
+        + `"after":[{"part_type":"gasket","name":"GASKET","forgotten":6,"receipts":["s2","s3","s4"]}],`
+        + `"elsewhere":{"forgotten":2,"jobs":7},"excess":4}]}]`
+  })
+}
+
+test "dates narrow the other branches too, but not the links" {
+  with_three_branches(() => {
+    expect detailed_report("from=2027-01-05") == [
+      "south coolant 6/6, elsewhere 0/0, excess 0: gasket 6 (s2 s3 s4)",
+      "south gasket 1/9, elsewhere 0/0, excess 0: pump 1 (s1)",
+    ]
+  })
+}
+
+test "a part that's returned is neither forgotten nor a cause" {
+  with_three_branches(() => {
+    load("returns", [give_back("a", "n1", "P"), give_back("b", "n2-later", "G")])
+    expect detailed_report("")[0]
+      == "north gasket 6/8, elsewhere 1/10, excess 5: pump 4 (n3 n4 n5), coolant 2 (n1 n9)"
   })
 }

@@ -256,3 +256,24 @@ pub fn report(query: Str) -> Text {
 
   branches.join("; ")
 }
+
+// A line for each forgotten part, as in
+// "north coolant 2/7, elsewhere 6/6, excess -5: gasket 2 (n7 n8)".
+pub fn detailed_report(query: Str) -> List<Text> {
+  reply = admin().get("/forgotten?{query}")
+  items(reply, "branches").flat_map(branch => items(reply, "{branch}.parts").map(part => {
+    after = items(reply, "{part}.after").map(cause => describe_cause(reply, cause))
+    "{reply.text_at("{branch}.branch")} {reply.text_at("{part}.part_type")} {rate(reply, part)}"
+      + ", elsewhere {rate(reply, "{part}.elsewhere")}, excess {reply.int_at("{part}.excess")}"
+      + ": {after.join(", ")}"
+  }))
+}
+
+fn rate(reply: Reply, path: Str) -> Text {
+  "{reply.int_at("{path}.forgotten")}/{reply.int_at("{path}.jobs")}"
+}
+
+fn describe_cause(reply: Reply, path: Str) -> Text {
+  ids = items(reply, "{path}.receipts").map(id => reply.text_at(id))
+  "{reply.text_at("{path}.part_type")} {reply.int_at("{path}.forgotten")} ({ids.join(" ")})"
+}

@@ -58,3 +58,59 @@ pub fn with_pumps_and_towels(scene: fn()) {
     scene()
   })
 }
+
+// ## Three branches
+
+// North and south forget different parts of one repair. East sells enough else for those to be
+// linked.
+pub fn with_three_branches(scene: fn()) {
+  shop.with_server(() => {
+    load_north_and_south()
+    load_east()
+    scene()
+  })
+}
+
+// All that `shop.detailed_report` shows for that store.
+pub const three_branch_report: List<Text> = [
+  "north gasket 7/9, elsewhere 1/10, excess 6: pump 6 (n1 n2 n3), coolant 1 (n9)",
+  "north coolant 2/7, elsewhere 6/6, excess -5: gasket 2 (n7 n8)",
+  "north pump 1/9, elsewhere 0/10, excess 1: coolant 1 (n9)",
+  "south coolant 6/6, elsewhere 2/7, excess 4: gasket 6 (s2 s3 s4)",
+  "south gasket 1/9, elsewhere 7/10, excess -6: pump 1 (s1)",
+]
+
+pub fn load_north_and_south() {
+  parts = [("P", "pump"), ("G", "gasket"), ("C", "coolant"), ("W", "wiper"), ("T", "towel")]
+  load("part_types", parts.map(((_, code)) => shop.PartType { code, name: code.upper_ascii() }))
+  load("parts", parts.map(((sku, part_type)) => Part { sku, part_type, is_universal: true }))
+  load(
+    "receipts",
+    numbered_jobs("north", 1, 4, "P C", "G")
+      + numbered_jobs("north", 5, 6, "P", "G T")
+      + numbered_jobs("north", 7, 8, "P G", "C")
+      + numbered_jobs("north", 9, 9, "C", "P G")
+      + numbered_jobs("south", 1, 1, "P", "G")
+      + numbered_jobs("south", 2, 7, "P G", "C")
+      + numbered_jobs("south", 8, 9, "P G"),
+  )
+}
+
+pub fn load_east() {
+  load("receipts", numbered_jobs("east", 0, 0, "W", "P G") + numbered_jobs("east", 1, 100, "W T"))
+}
+
+// The jobs such as n1 to n4, each with a receipt at 09:00, and any other six hours later.
+fn numbered_jobs(branch: Str, from: Int, to: Int, first: Str, later: Str = "") -> List<Receipt> {
+  var sales = List<Receipt>()
+  start = utc(if branch == "south" { "2027-01-05 09:00" } else { "2027-01-04 09:00" })
+  for number in from..=to {
+    id = "{branch.first_bytes(1)}{number}"
+    sales.push(receipt(id, id, start, first, vehicle: none, branch))
+    if not later.is_empty() {
+      sales.push(receipt("{id}-later", id, start + 6h, later, vehicle: none, branch))
+    }
+  }
+
+  sales
+}
