@@ -47,7 +47,7 @@ test "a job that has grown past 50 types isn't taken as already bought, until on
 
     job = admin().get("/job?receipt=0")
     expect job.json_at("receipts") == `["0","1","2"]` and job.json_at("is_repair") == "false"
-    expect shop.listed(query) == "gasket ({time.date(first_sold).text()})"
+    expect shop.listed_parts(query) == "gasket ({time.date(first_sold).text()})"
     expect admin().get("/reminders?{query}").int_at("reminders.0.score") == 1000
 
     load("returns", [give_back("r", "1", "t50")])

@@ -5,7 +5,7 @@ import keys
 import random { Rng }
 import time { Date }
 import server/scenarios
-import ./shop { Part, Receipt, Return, admin, listed, load, morning, new_year, stored, utc }
+import ./shop { Part, Receipt, Return, admin, load, morning, new_year, stored, utc }
 
 with scenarios
 with Keys, keys.KeyChecks = shop.test_keys()

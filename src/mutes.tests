@@ -79,17 +79,6 @@ test "a part_type of null is the same as none, so it mutes everything" {
   })
 }
 
-test "a counter and a loader can neither see mutes nor set them" {
-  with_catalog(() => {
-    for caller in [hire(:counter), hire(:loader)] {
-      expect caller.get("/mutes").status() == 403
-      expect caller.post("/mutes", `{"mutes":[{"because_of":"pump"}]}`).status() == 403
-    }
-
-    expect mutes_in_force() == ""
-  })
-}
-
 test "opposite batches that are sent at once are each saved whole, whatever fails" {
   set_time_limit(5m)
   batches = [[mute("pump"), lift("belt", "hose")], [mute("belt", "hose"), lift("pump")]]

@@ -80,14 +80,14 @@ const long_requests: List<(Text, Text, Sql)> = [
 
 const loads_lock: Sql = "lock table load_lock"
 
-fn send(route: Str, body: Str) -> Reply {
+fn call_route(route: Str, body: Str) -> Reply {
   (method, path) = route.cut(' ')
   admin().call(method, path else panic("a route has a path"), body)
 }
 
 test "no crowd of long requests holds up a reminder" {
   (route, body, lock) = long_requests[each(0..long_requests.size)]
-  with_walk_ins(() => expect_no_wait(lock, 40, _ => send(route, body), remind))
+  with_walk_ins(() => expect_no_wait(lock, 40, _ => call_route(route, body), remind))
 }
 
 // The server has 16 connections, and runs 512 ordinary requests at once.

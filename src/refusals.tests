@@ -3,7 +3,7 @@
 import json
 import keys
 import server/scenarios
-import ./shop { admin, afternoon, morning, post, receipt, report, stored, utc }
+import ./shop { admin, afternoon, morning, post, receipt, report, stored }
 import ./stores { with_walk_ins }
 
 with scenarios
@@ -63,17 +63,6 @@ test "a NUL is refused by its field, and nothing in its batch is saved" {
   })
 }
 
-test "a report can be asked for the year 0000" {
-  sold_at = utc("0000-06-01 09:00")
-  with_walk_ins(() => {
-    shop.load("receipts", [
-      receipt("a", "cy", sold_at, "pump", vehicle: none, branch: "south"),
-      receipt("b", "cy", sold_at + 6h, "gasket", vehicle: none, branch: "south"),
-    ])
-    expect report("from=0000-01-01&to=0000-12-31") == "south: gasket 1/1"
-  })
-}
-
 // A good request to each route that takes any text. Each text is followed by its field, as <field>.
 const requests: List<(Text, Text)> = [
   ("/reminders?sku=pump&sku=bulb<sku>&vehicle=v<vehicle>&customer=cy<customer>", ""),
@@ -125,7 +114,7 @@ fn filled_in(request: Str, field: Str, extra: Str) -> Text {
   filled
 }
 
-fn send(path: Str, body: Str, field: Str, extra: Str) -> scenarios.Reply {
+fn send_with_extra(path: Str, body: Str, field: Str, extra: Str) -> scenarios.Reply {
   if body.is_empty() {
     return admin().get(filled_in(path, field, extra.percent_encode()))
   }
@@ -138,36 +127,11 @@ test "a NUL in any text of any request gets 400 with that field" {
     for (path, body) in requests {
       for field in fields_in(path + body) {
         for extra in ["\u{0}", "\u{0}x"] {
-          expect field_at_fault(send(path, body, field, extra)) == field
+          expect field_at_fault(send_with_extra(path, body, field, extra)) == field
         }
       }
 
-      expect send(path, body, "", "").status() is 200 | 201
+      expect send_with_extra(path, body, "", "").status() is 200 | 201
     }
-  })
-}
-
-const odd_days: List<Text> = [
-  "0000-01-01", "0000-02-29", "0000-12-31", "0001-01-01", "1582-10-10", "1969-12-31", "9999-12-31",
-]
-
-// Two jobs start at the day's two ends, and two just outside it. Only the first has a comeback.
-test "a report on any day that a receipt can have counts just that day's jobs" {
-  day = odd_days[each(0..odd_days.size)]
-  midnight = utc("{day} 00:00")
-  with_walk_ins(() => {
-    shop.load("receipts", [
-      receipt("a", "cy", midnight, "pump", vehicle: none, branch: "south"),
-      receipt("b", "cy", midnight + 6h, "gasket", vehicle: none, branch: "south"),
-    ])
-
-    // The offsets reach the moments before 0000 and after 9999.
-    for sold_at in ["00:00:59.999+00:01", "23:59:59.999Z", "23:59:00-00:01"] {
-      walk_in = receipt(sold_at, none, midnight, "gasket", vehicle: none, branch: "south")
-      shop.load("receipts", [walk_in.redated("{day}T{sold_at}")])
-    }
-
-    expect report("from={day}&to={day}") == "south: gasket 1/2"
-    expect report("from={day}") == "south: gasket 1/3" and report("to={day}") == "south: gasket 1/3"
   })
 }

@@ -81,18 +81,6 @@ test "towels that go with every repair don't call for the commonest repair's par
   })
 }
 
-test "a reminder lists the first ten parts that fit" {
-  with_pumps_and_towels(() => {
-    load("parts", List.filled_by(10, i => shop.Part {
-      sku: "a{i}",
-      part_type: "coolant",
-      is_universal: true,
-    }))
-
-    expect suggested("vehicle=civic&sku=pump-1&sku=gasket-1") == "a0 a1 a2 a3 a4 a5 a6 a7 a8 a9"
-  })
-}
-
 // The query leaves out rare pairs before `choose` sees them. The model's histories are too short to
 // have a pair near its limit.
 test "five comebacks are just enough for a reminder in 150 jobs, and not in 151" {

@@ -1,7 +1,9 @@
 import keys
 import server/scenarios
 import ./shop { admin, afternoon, detailed_report, give_back, load, morning, receipt, report, utc }
-import ./stores { load_east, load_north_and_south, three_branch_report, with_three_branches }
+import ./stores {
+  load_east, load_north_and_south, three_branch_report, with_three_branches, with_walk_ins,
+}
 
 with scenarios
 with Keys, keys.KeyChecks = shop.test_keys()
@@ -131,5 +133,41 @@ test "a part that's returned is neither forgotten nor a cause" {
     load("returns", [give_back("a", "n1", "P"), give_back("b", "n2-later", "G")])
     expect detailed_report("")[0]
       == "north gasket 6/8, elsewhere 1/10, excess 5: pump 4 (n3 n4 n5), coolant 2 (n1 n9)"
+  })
+}
+
+test "a report can be asked for the year 0000" {
+  sold_at = utc("0000-06-01 09:00")
+  with_walk_ins(() => {
+    load("receipts", [
+      receipt("a", "cy", sold_at, "pump", vehicle: none, branch: "south"),
+      receipt("b", "cy", sold_at + 6h, "gasket", vehicle: none, branch: "south"),
+    ])
+    expect report("from=0000-01-01&to=0000-12-31") == "south: gasket 1/1"
+  })
+}
+
+const odd_days: List<Text> = [
+  "0000-01-01", "0000-02-29", "0000-12-31", "0001-01-01", "1582-10-10", "1969-12-31", "9999-12-31",
+]
+
+// Two jobs start at the day's two ends, and two just outside it. Only the first has a comeback.
+test "a report on any day that a receipt can have counts just that day's jobs" {
+  day = odd_days[each(0..odd_days.size)]
+  day_start = utc("{day} 00:00")
+  with_walk_ins(() => {
+    load("receipts", [
+      receipt("a", "cy", day_start, "pump", vehicle: none, branch: "south"),
+      receipt("b", "cy", day_start + 6h, "gasket", vehicle: none, branch: "south"),
+    ])
+
+    // The offsets reach the moments before 0000 and after 9999.
+    for sold_at in ["00:00:59.999+00:01", "23:59:59.999Z", "23:59:00-00:01"] {
+      walk_in = receipt(sold_at, none, day_start, "gasket", vehicle: none, branch: "south")
+      load("receipts", [walk_in.redated("{day}T{sold_at}")])
+    }
+
+    expect report("from={day}&to={day}") == "south: gasket 1/2"
+    expect report("from={day}") == "south: gasket 1/3" and report("to={day}") == "south: gasket 1/3"
   })
 }

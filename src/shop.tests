@@ -220,7 +220,7 @@ pub fn suggested(query: Str) -> Text {
 }
 
 // Each reminder's parts, with any `last_bought`, as in "C1 C2, G12 (2026-03-02) G01".
-pub fn listed(query: Str) -> Text {
+pub fn listed_parts(query: Str) -> Text {
   reply = admin().get("/reminders?{query}")
   lists = items(reply, "reminders").map(reminder => items(reply, "{reminder}.parts").map(part => {
     sku = reply.text_at("{part}.sku")

@@ -12,11 +12,11 @@ with scenarios
 with Keys, keys.KeyChecks = shop.test_keys()
 
 // The migrations of the last release that knew nothing of exchanges.
-const old_step_count = 17
+const steps_before_exchanges = 17
 
 // What that release saved. Ann came back for a gasket and swapped her pump. Bo's stock order took
 // in a repair. Before them come 999 voided sales, so that the two aren't in the same batch.
-const old_rows: Sql = """
+const rows_before_exchanges: Sql = """
   insert into part_type select 't' || n, 'Other' from generate_series(1, 51) n;
   insert into part_type values ('pump', 'Pump'), ('gasket', 'Gasket');
   insert into part select code, code, name, false from part_type;
@@ -41,9 +41,9 @@ const old_rows: Sql = """
   update job_total set jobs = 1
   """
 
-fn with_old_database(scene: fn()) {
-  old_steps = database.Migrations.steps[..old_step_count]
-  test_db.run(main.main, old_steps, autostart: false, inserts: [old_rows], scene)
+fn with_database_before_exchanges(scene: fn()) {
+  steps = database.Migrations.steps[..steps_before_exchanges]
+  test_db.run(main.main, steps, autostart: false, inserts: [rows_before_exchanges], scene)
 }
 
 fn expect_new_answers() {
@@ -56,14 +56,14 @@ fn expect_new_answers() {
 }
 
 test "history that an earlier release loaded has the new answers from the first request" {
-  with_old_database(() => {
+  with_database_before_exchanges(() => {
     scenarios.start([])
     expect_new_answers()
   })
 }
 
 test "an upgrade that's killed between two batches is finished at the next start" {
-  with_old_database(() => {
+  with_database_before_exchanges(() => {
     scenarios.set_peer("sql", :slow(100ms))
     scenarios.start([])
     scenarios.wait_for(
@@ -80,18 +80,18 @@ test "an upgrade that's killed between two batches is finished at the next start
 }
 
 test "purchases that an earlier release loaded come first without being sent again" {
-  with_old_database(() => {
+  with_database_before_exchanges(() => {
     scenarios.start([])
     expect_new_answers()
     shop.load("parts", [shop.Part { sku: "any", part_type: "pump", is_universal: true }])
     shop.load("fitments", [shop.Fitment { sku: "pump", vehicle: "civic" }])
-    expect shop.listed("sku=gasket&vehicle=civic&customer=ann") == "pump (2027-01-05) any"
-    expect shop.listed("sku=gasket&vehicle=civic&customer=bo") == "pump (2027-01-04) any"
+    expect shop.listed_parts("sku=gasket&vehicle=civic&customer=ann") == "pump (2027-01-05) any"
+    expect shop.listed_parts("sku=gasket&vehicle=civic&customer=bo") == "pump (2027-01-04) any"
   })
 }
 
 // The migrations of the last release that took any number of receipts with no vehicle for a repair.
-const later_step_count = 23
+const steps_before_unnamed_limit = 23
 
 // Each customer bought a pump, and then came back for gaskets. Ann has three receipts with no
 // vehicle, and a fourth that she returned. Bo has four, and Cy has four after one for a civic.
@@ -119,8 +119,8 @@ const garage_purchase: Sql = """
   """
 
 test "jobs that an earlier release took for repairs are judged afresh" {
-  step_count = each(old_step_count, later_step_count)
-  inserts: List<Sql> = if step_count == old_step_count {
+  step_count = each(steps_before_exchanges, steps_before_unnamed_limit)
+  inserts: List<Sql> = if step_count == steps_before_exchanges {
     [garage_rows]
   } else {
     [garage_rows, garage_purchase]

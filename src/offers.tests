@@ -1,9 +1,10 @@
-// The owner's cases for the part that a customer last bought, which each start from one store.
 import keys
 import tasks
 import server/scenarios
-import ./shop { Fitment, Part, admin, give_back, listed, load, morning, receipt, utc }
-import ./stores { with_walk_ins }
+import ./shop {
+  Fitment, Part, admin, give_back, listed_parts, load, morning, receipt, suggested, utc,
+}
+import ./stores { with_pumps_and_towels, with_walk_ins }
 
 with scenarios
 with Keys, keys.KeyChecks = shop.test_keys()
@@ -14,7 +15,9 @@ const for_cy: Str = "sku=P1&vehicle=civic&customer=cy"
 const by_sku: Str = "C1 C2, G01 G02 G03 G04 G05 G06 G07 G08 G09 G10"
 const g12_first: Str = "C1 C2, G12 (2026-03-02) G01 G02 G03 G04 G05 G06 G07 G08 G09"
 
-fn with_store(scene: fn()) {
+// A pump calls for coolant and a gasket, and cy once bought the gasket G12 for a civic. Whatever a
+// scene does, it has to leave those two reminders' scores as they were.
+fn with_twelve_gaskets(scene: fn()) {
   shop.with_server(() => {
     types = ["pump", "wiper", "bulb", "gasket", "coolant"]
     load("part_types", types.map(code => shop.PartType { code, name: code }))
@@ -41,111 +44,123 @@ fn with_store(scene: fn()) {
   })
 }
 
-test "case 1: the customer's gasket comes first, though it isn't among the first ten" {
-  with_store(() => {
-    expect listed(for_cy) == g12_first
+test "a reminder lists the first ten parts that fit" {
+  with_pumps_and_towels(() => {
+    load("parts", List.filled_by(10, i => Part {
+      sku: "a{i}",
+      part_type: "coolant",
+      is_universal: true,
+    }))
+
+    expect suggested("vehicle=civic&sku=pump-1&sku=gasket-1") == "a0 a1 a2 a3 a4 a5 a6 a7 a8 a9"
+  })
+}
+
+test "the customer's gasket comes first, though it isn't among the first ten" {
+  with_twelve_gaskets(() => {
+    expect listed_parts(for_cy) == g12_first
     expect admin().get("/reminders?{for_cy}").json_at("reminders.1.parts.0")
       == `{"sku":"G12","name":"A part","last_bought":"2026-03-02"}`
   })
 }
 
-test "case 2: with no customer, another customer or another vehicle, the parts go by SKU" {
-  with_store(() => {
-    expect listed("sku=P1&vehicle=civic") == by_sku
-    expect listed("sku=P1&vehicle=civic&customer=di") == by_sku
-    expect listed("sku=P1&vehicle=golf&customer=cy") == by_sku
+test "with no customer, another customer or another vehicle, the parts go by SKU" {
+  with_twelve_gaskets(() => {
+    expect listed_parts("sku=P1&vehicle=civic") == by_sku
+    expect listed_parts("sku=P1&vehicle=civic&customer=di") == by_sku
+    expect listed_parts("sku=P1&vehicle=golf&customer=cy") == by_sku
   })
 }
 
-test "case 3: the latest purchase at any branch wins, with its date in UTC" {
-  with_store(() => {
+test "the latest purchase at any branch wins, with its date in UTC" {
+  with_twelve_gaskets(() => {
     load("receipts", [
       receipt("odd", "cy", morning, "G05 C2", branch: "south").redated("2026-06-01T22:00:00-05:00"),
     ])
     load("receipts", [receipt("late", "cy", utc("2026-04-01 09:00"), "G11")])
-    expect listed(for_cy)
+    expect listed_parts(for_cy)
       == "C2 (2026-06-02) C1, G05 (2026-06-02) G01 G02 G03 G04 G06 G07 G08 G09 G10"
   })
 }
 
-test "case 4: a purchase counts until its last unit is returned" {
-  with_store(() => {
+test "a purchase counts until its last unit is returned" {
+  with_twelve_gaskets(() => {
     load("receipts", [receipt("a", "cy", june_1, "G05 G05")])
     load("returns", [give_back("r", "a", "G05")])
-    expect listed(for_cy) == "C1 C2, G05 (2026-06-01) G01 G02 G03 G04 G06 G07 G08 G09 G10"
+    expect listed_parts(for_cy) == "C1 C2, G05 (2026-06-01) G01 G02 G03 G04 G06 G07 G08 G09 G10"
     load("returns", [give_back("s", "a", "G05")])
-    expect listed(for_cy) == g12_first
+    expect listed_parts(for_cy) == g12_first
   })
 }
 
-test "case 5: of two gaskets on one receipt, the first by SKU wins" {
-  with_store(() => {
+test "of two gaskets on one receipt, the first by SKU wins" {
+  with_twelve_gaskets(() => {
     load("receipts", [receipt("a", "cy", june_1, "G11 G07")])
-    expect listed(for_cy) == "C1 C2, G07 (2026-06-01) G01 G02 G03 G04 G05 G06 G08 G09 G10"
+    expect listed_parts(for_cy) == "C1 C2, G07 (2026-06-01) G01 G02 G03 G04 G05 G06 G08 G09 G10"
   })
 }
 
-test "case 6: a receipt with no vehicle, or from the future, doesn't count" {
-  with_store(() => {
+test "a receipt with no vehicle, or from the future, doesn't count" {
+  with_twelve_gaskets(() => {
     load("receipts", [
       receipt("a", "cy", june_1, "G11 C2", vehicle: none),
       receipt("b", "cy", utc("2099-01-01 09:00"), "G10"),
     ])
-    expect listed(for_cy) == g12_first
-    expect listed("sku=P1&customer=cy") == "C1 C2"
+    expect listed_parts(for_cy) == g12_first
+    expect listed_parts("sku=P1&customer=cy") == "C1 C2"
   })
 }
 
-test "case 7: a part goes by the type that it has now" {
-  with_store(() => {
+test "a part goes by the type that it has now" {
+  with_twelve_gaskets(() => {
     load("receipts", [receipt("a", "cy", june_1, "G05")])
     load("parts", [Part { sku: "G05", part_type: "wiper" }])
-    expect listed(for_cy) == "C1 C2, G12 (2026-03-02) G01 G02 G03 G04 G06 G07 G08 G09 G10"
+    expect listed_parts(for_cy) == "C1 C2, G12 (2026-03-02) G01 G02 G03 G04 G06 G07 G08 G09 G10"
   })
 }
 
 test "a part that was said not to fit isn't offered, and no older one is shown as the last" {
-  with_store(() => {
+  with_twelve_gaskets(() => {
     load("receipts", [receipt("a", "cy", june_1, "G11 C2")])
     load("fitments", ["G11", "C2"].map(sku => Fitment { sku, vehicle: "civic", fits: false }))
-    expect listed(for_cy) == "C1, G01 G02 G03 G04 G05 G06 G07 G08 G09 G10"
+    expect listed_parts(for_cy) == "C1, G01 G02 G03 G04 G05 G06 G07 G08 G09 G10"
 
     load("fitments", ["G11", "C2"].map(sku => Fitment { sku, vehicle: "civic" }))
     load("fitments", ["G11", "C2"].map(sku => Fitment { sku, vehicle: "golf", fits: false }))
-    expect listed(for_cy)
+    expect listed_parts(for_cy)
       == "C2 (2026-06-01) C1, G11 (2026-06-01) G01 G02 G03 G04 G05 G06 G07 G08 G09"
   })
 }
 
 test "buying a part for a vehicle doesn't make it fit" {
-  with_store(() => {
+  with_twelve_gaskets(() => {
     load("parts", [Part { sku: "G13", part_type: "gasket" }])
     load("fitments", [Fitment { sku: "G13", vehicle: "golf" }])
     load("receipts", [
       receipt("a", "cy", june_1, "G13"),
       receipt("b", "cy", june_1, "G13", vehicle: "mini"),
     ])
-    expect listed(for_cy) == by_sku
-    expect listed("sku=P1&vehicle=mini&customer=cy") == "C1 C2"
+    expect listed_parts(for_cy) == by_sku
+    expect listed_parts("sku=P1&vehicle=mini&customer=cy") == "C1 C2"
   })
 }
 
 test "a tie between receipts goes to the first SKU, whatever their ids and order of loading" {
   (one, other) = each(("G11", "G07"), ("G07", "G11"))
-  with_store(() => {
+  with_twelve_gaskets(() => {
     load("receipts", [receipt("a", "cy", june_1, one)])
     load("receipts", [receipt("b", "cy", june_1, other)])
-    expect listed(for_cy) == "C1 C2, G07 (2026-06-01) G01 G02 G03 G04 G05 G06 G08 G09 G10"
+    expect listed_parts(for_cy) == "C1 C2, G07 (2026-06-01) G01 G02 G03 G04 G05 G06 G08 G09 G10"
   })
 }
 
 test "a purchase may be on a stock order, or of any age" {
-  with_store(() => {
+  with_twelve_gaskets(() => {
     load("receipts", [receipt("order", "cy", june_1, "G11 {shop.load_other_types(50)}")])
     load("receipts", [
       receipt("odd", "cy", morning, "C2", branch: "south").redated("0001-01-01T00:30:00+01:00"),
     ])
-    expect listed(for_cy)
+    expect listed_parts(for_cy)
       == "C2 (0000-12-31) C1, G11 (2026-06-01) G01 G02 G03 G04 G05 G06 G07 G08 G09"
   })
 }
@@ -155,38 +170,38 @@ test "a purchase from before the year 0000 in UTC is dated at that year's start"
     load("receipts", [
       receipt("odd", "cy", morning, "gasket", branch: "south").redated("0000-01-01T00:30:00+01:00"),
     ])
-    expect listed("sku=pump&vehicle=civic&customer=cy") == "gasket (0000-01-01)"
+    expect listed_parts("sku=pump&vehicle=civic&customer=cy") == "gasket (0000-01-01)"
   })
 }
 
 test "a receipt has to name the vehicle itself, even if its job does" {
-  with_store(() => {
+  with_twelve_gaskets(() => {
     load("receipts", [receipt("a", "cy", utc("2026-03-03 09:00"), "G11", vehicle: none)])
     expect shop.job_of("a") == "first a gasket:1"
-    expect listed(for_cy) == g12_first
+    expect listed_parts(for_cy) == g12_first
   })
 }
 
 test "a receipt that's dated ahead counts once its time comes" {
-  with_store(() => {
+  with_twelve_gaskets(() => {
     load("receipts", [receipt("a", "cy", Clock.now() + 1m, "G11")])
-    expect listed(for_cy) == g12_first
+    expect listed_parts(for_cy) == g12_first
 
     // Until its repair is over, the gasket counts as in the basket.
     scenarios.move_clock(73h)
-    expect listed(for_cy) == "C1 C2, G11 (2027-03-01) G01 G02 G03 G04 G05 G06 G07 G08 G09"
+    expect listed_parts(for_cy) == "C1 C2, G11 (2027-03-01) G01 G02 G03 G04 G05 G06 G07 G08 G09"
   })
 }
 
 test "customers who are served at the same time each see their own purchase" {
-  with_store(() => {
+  with_twelve_gaskets(() => {
     _ = tasks.map_index(12, i => {
       (sku, day) = ("G{(i + 1).zero_pad(2)}", "2026-07-{(i + 1).zero_pad(2)}")
       load("receipts", [receipt("r{i}", "cy{i}", utc("{day} 09:00"), sku)])
-      expect listed("{for_cy}{i}").starts_with("C1 C2, {sku} ({day}) G")
+      expect listed_parts("{for_cy}{i}").starts_with("C1 C2, {sku} ({day}) G")
     })
 
-    expect listed(for_cy) == g12_first
-    expect listed("sku=P1&vehicle=civic&customer=CY") == by_sku
+    expect listed_parts(for_cy) == g12_first
+    expect listed_parts("sku=P1&vehicle=civic&customer=CY") == by_sku
   })
 }

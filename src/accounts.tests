@@ -1,11 +1,12 @@
 import json
+import keys
 import tasks
-import server/scenarios { anonymous }
+import server/scenarios
 import server/test_db
-import ./shop { admin, hire, issue_token, morning, receipt, with_server }
+import ./shop { admin, hire, issue_token, with_server }
 
 with scenarios
-with Keys, KeyChecks = shop.test_keys()
+with Keys, keys.KeyChecks = shop.test_keys()
 
 test "only an admin hands out tokens, and a new token ends the last one" {
   with_server(() => {
@@ -73,26 +74,5 @@ test "no write that was held back works after its token is replaced" {
     )
 
     expect held_back.status() == 401
-  })
-}
-
-test "counter staff, managers and strangers can't load anything" {
-  with_server(() => {
-    (counter, manager) = (hire(:counter), hire(:manager))
-    for path in ["/part-types", "/parts", "/fitments", "/receipts", "/returns"] {
-      expect anonymous().post(path, `{}`).status() == 401
-      expect counter.post(path, `{}`).status() == 403
-      expect manager.post(path, `{}`).status() == 403
-    }
-  })
-}
-
-test "only managers and admins see jobs and reports" {
-  shop.with_catalog(() => {
-    shop.load("receipts", [receipt("a", "ann", morning, "pump-1")])
-    callers = [anonymous(), hire(:counter), hire(:loader), hire(:manager), admin()]
-    for path in ["/job?receipt=a", "/forgotten"] {
-      expect callers.map(caller => caller.get(path).status()) == [401, 403, 403, 200, 200]
-    }
   })
 }
