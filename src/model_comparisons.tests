@@ -72,7 +72,9 @@ pub fn compare_jobs(store: Store) {
   }
 }
 
-pub fn given_report(asked: Question) -> List<BranchReport> {
+const whole_report = Question { branch: none, from: none, to: none, limit: 10 }
+
+fn given_report(asked: Question) -> List<BranchReport> {
   from = asked.from.map(day => day.text()) else ""
   to = asked.to.map(day => day.text()) else ""
   query = "branch={asked.branch else ""}&from={from}&to={to}&limit={asked.limit}"
@@ -83,30 +85,25 @@ pub fn given_report(asked: Question) -> List<BranchReport> {
 // Some jobs start at the very moment that the 25th begins, and some just as the 27th is over.
 pub fn compare_reports(store: Store) {
   purchases = store.purchases()
-  all = Question { branch: none, from: none, to: none, limit: 10 }
   (from, to) = (Date.of(2027, 2, 25), Date.of(2027, 2, 27))
-  expect not forgotten_report(purchases, all).is_empty()
+  expect not forgotten_report(purchases, whole_report).is_empty()
   for asked in [
-    all,
-    Question { ..all, limit: 1 },
-    Question { ..all, branch: "north" },
-    Question { ..all, order: "excess" },
-    Question { ..all, order: "excess", branch: "east", limit: 2 },
-    Question { ..all, from },
-    Question { ..all, to },
+    whole_report,
+    Question { ..whole_report, limit: 1 },
+    Question { ..whole_report, branch: "north" },
+    Question { ..whole_report, order: "excess" },
+    Question { ..whole_report, order: "excess", branch: "east", limit: 2 },
+    Question { ..whole_report, from },
+    Question { ..whole_report, to },
     Question { branch: "south", from, to: from, limit: 2 },
   ] {
     expect given_report(asked) == forgotten_report(purchases, asked)
   }
 }
 
-pub fn compare_muted_answers(store: Store) {
+// Asks only for these sales' reminders and the whole report, so it's quick enough for every step.
+pub fn compare_answers(store: Store, sales: [Receipt]) {
   jobs = store.jobs()
-  for skus in ["pump-1", "gasket-1", "pump-1 gasket-1", "hose-1", "pump-1 hose-1"] {
-    sale = sale_now(skus, "civic")
-    expect given_reminders(sale) == store.reminders(jobs, sale)
-  }
-
-  all = Question { branch: none, from: none, to: none, limit: 10 }
-  expect given_report(all) == forgotten_report(store.purchases(), all)
+  for sale in sales { expect given_reminders(sale) == store.reminders(jobs, sale) }
+  expect given_report(whole_report) == forgotten_report(store.purchases(), whole_report)
 }

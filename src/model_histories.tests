@@ -4,6 +4,37 @@ import random { Rng }
 import ./model { Store, branches, types }
 import ./shop { Part, Receipt, Return, load, morning, utc }
 
+// ## Changes to both
+
+pub fn put_part(edit store: Store, part: Part) {
+  load("parts", [part])
+  store.parts[part.sku] = part
+}
+
+pub fn put_fitment(edit store: Store, fitment: shop.Fitment) {
+  load("fitments", [fitment])
+  store.fits[(fitment.sku, fitment.vehicle)] = fitment.fits
+}
+
+// The server is also sent the last `repeats` of those that it already has.
+pub fn put_receipts(edit store: Store, sales: [Receipt], repeats: Size = 0) {
+  store.receipts.extend(sales)
+  sent = store.receipts.last_items(sales.size + repeats)
+  for batch in sent.chunks(1000) { load("receipts", batch) }
+}
+
+pub fn put_returns(edit store: Store, refunds: [Return], repeats: Size = 0) {
+  store.returns.extend(refunds)
+  load("returns", store.returns.last_items(refunds.size + repeats))
+}
+
+pub fn put_mutes(edit store: Store, mutes: [shop.Mute]) {
+  store.mutes.extend(mutes)
+  load("mutes", mutes)
+}
+
+// ## Random histories
+
 // A scene begins a week later, with some jobs still open, and some receipts ahead of it.
 pub const first_day = utc("2027-02-22 00:00")
 
@@ -50,56 +81,45 @@ pub fn random_return(edit rng: Rng, receipt: Receipt) -> Return {
   }
 }
 
-pub fn load_more(edit rng: Rng, edit store: Store) {
-  for _ in 0..10 {
-    store.receipts.push(random_receipt(edit rng, store.receipts.size))
-  }
-
-  load("receipts", store.receipts.last_items(12))
+// Loads a batch of twelve receipts, which has any `extra`, ten random ones and some repeats. Then
+// it returns a few.
+pub fn load_more(edit rng: Rng, edit store: Store, extra: [Receipt] = []) {
+  first_id = store.receipts.size + extra.size
+  sales = extra + List.filled_by(10, i => random_receipt(edit rng, first_id + i))
+  put_receipts(edit store, sales, repeats: 12 - sales.size)
   return_more(edit rng, edit store)
 }
 
+// Loads a batch of three returns, of which up to two are new.
 pub fn return_more(edit rng: Rng, edit store: Store) {
+  var refunds = List<Return>()
   for _ in 0..2 {
     sold = store.receipts[rng.below(store.receipts.size)]
-    if not store.returns.any(refund => refund.id == sold.id) {
-      store.returns.push(random_return(edit rng, sold))
+    if not (store.returns + refunds).any(refund => refund.id == sold.id) {
+      refunds.push(random_return(edit rng, sold))
     }
   }
 
-  load("returns", store.returns.last_items(3))
+  put_returns(edit store, refunds, repeats: 3 - refunds.size)
 }
 
 // Links the types in a history whose repairs are too few, or too much alike, to have a report.
 pub fn load_other_repairs(edit store: Store) {
-  sales = List.filled_by(200, i => {
+  put_receipts(edit store, List.filled_by(200, i => {
     kit = if i < 5 { "pump-1 gasket-1 belt-1" } else { "wiper-1 towel-1" }
     shop.receipt("other{i}", "other{i}", morning, kit)
-  })
-
-  store.receipts.extend(sales)
-  load("receipts", sales)
-}
-
-pub fn put_part(edit store: Store, part: Part) {
-  load("parts", [part])
-  store.parts[part.sku] = part
-}
-
-pub fn put_fitment(edit store: Store, fitment: shop.Fitment) {
-  load("fitments", [fitment])
-  store.fits[(fitment.sku, fitment.vehicle)] = fitment.fits
+  }))
 }
 
 // Sets or lifts a mute because of a type. It's often one that was sent before.
 pub fn change_mute(edit rng: Rng, edit store: Store, because_of: Str) {
   other = random_type(edit rng)
   part_type: Text? = if other == because_of { none } else { other }
-  store.mutes.push(shop.Mute { because_of, part_type, muted: rng.below(2) == 0 })
-  load("mutes", store.mutes.last_items(1))
+  put_mutes(edit store, [shop.Mute { because_of, part_type, muted: rng.below(2) == 0 }])
 }
 
-// Part 3 of each type sells rarely, so that it can change type without blurring the kits.
+// It starts from `shop.load_catalog`. Part 3 of each type sells rarely, so that it can change type
+// without blurring the kits.
 pub fn new_store() -> Store {
   var store = Store {}
   for part_type in types {

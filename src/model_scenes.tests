@@ -2,16 +2,17 @@
 import keys
 import random { Rng }
 import server/scenarios
-import ./model { Question, forgotten_report, types }
+import ./model { types }
 import ./model_comparisons {
-  compare_counts, compare_jobs, compare_muted_answers, compare_reminders, compare_reports,
-  compare_trips, given_reminders, given_report, sale_now,
+  compare_answers, compare_counts, compare_jobs, compare_reminders, compare_reports, compare_trips,
+  given_reminders, sale_now,
 }
 import ./model_histories {
   change_catalog, change_mute, first_day, load_more, load_other_repairs, new_store, put_fitment,
-  put_part, random_receipt, random_return, random_sku, random_type, random_vehicle, return_more,
+  put_mutes, put_part, put_receipts, put_returns, random_receipt, random_return, random_sku,
+  random_type, random_vehicle, return_more,
 }
-import ./shop { Part, Receipt, Return, load, morning, new_year }
+import ./shop { Part, Receipt, Return, morning, new_year }
 
 with scenarios
 with Keys, keys.KeyChecks = shop.test_keys()
@@ -44,17 +45,14 @@ test "after each change to a history that's full of exchanges, the trips are the
     var store = new_store()
     kits = ["pump-1", "gasket-1", "hose-3", "belt-1", "pump-2 hose-3", "gasket-2 belt-2"]
     for _ in 0..25 {
-      for _ in 0..3 {
-        id = store.receipts.size
-        store.receipts.push(Receipt {
-          ..random_receipt(edit rng, id),
-          customer: if id % 8 == 0 { none } else { "c{id % 2}" },
-          sold_at: first_day + step * rng.below(steps),
-          lines: shop.lines(kits[rng.below(kits.size)]),
-        })
-      }
+      first_id = store.receipts.size
+      put_receipts(edit store, List.filled_by(3, i => Receipt {
+        ..random_receipt(edit rng, first_id + i),
+        customer: if (first_id + i) % 8 == 0 { none } else { "c{(first_id + i) % 2}" },
+        sold_at: first_day + step * rng.below(steps),
+        lines: shop.lines(kits[rng.below(kits.size)]),
+      }))
 
-      load("receipts", store.receipts.last_items(3))
       compare_trips(store)
       return_more(edit rng, edit store)
       compare_trips(store)
@@ -85,8 +83,8 @@ test "the server agrees with the model as receipts become stock orders, and ceas
     others = shop.load_other_types(48)
     for sku in others.words() { store.parts[sku] = Part { sku, part_type: sku } }
     for round in 0..20 {
-      store.receipts.push(random_order(edit rng, store.receipts.size, others))
-      load_more(edit rng, edit store)
+      order = random_order(edit rng, store.receipts.size, others)
+      load_more(edit rng, edit store, extra: [order])
       if round % 5 == 4 {
         put_part(edit store, Part {
           sku: "gasket-3",
@@ -101,12 +99,9 @@ test "the server agrees with the model as receipts become stock orders, and ceas
     compare_reminders(edit rng, store)
     compare_reports(store)
 
-    for order in store.orders()
-        .filter(each => not store.returns.any(refund => refund.id == each.id)) {
-      store.returns.push(random_return(edit rng, order))
-    }
-
-    load("returns", store.returns)
+    intact = store.orders().filter(each => not store.returns.any(refund => refund.id == each.id))
+    refunds = intact.map(order => random_return(edit rng, order))
+    put_returns(edit store, refunds, repeats: store.returns.size)
     compare_jobs(store)
   })
 }
@@ -121,31 +116,21 @@ test "after each change to garages that seldom name a vehicle, the answers are t
     load_other_repairs(edit store)
     var restored = 0
     for _ in 0..25 {
-      for _ in 0..3 {
-        store.receipts.push(Receipt {
-          ..random_receipt(edit rng, store.receipts.size),
-          customer: "c{rng.below(6)}",
-          vehicle: if rng.below(5) == 0 { random_vehicle(edit rng) } else { none },
-          sold_at: first_day + 12h * rng.below(17),
-          lines: shop.lines(["pump-1", "gasket-1", "belt-1", "wiper-1"][rng.below(4)]),
-        })
-      }
+      sales = List.filled_by(3, i => Receipt {
+        ..random_receipt(edit rng, store.receipts.size + i),
+        customer: "c{rng.below(6)}",
+        vehicle: if rng.below(5) == 0 { random_vehicle(edit rng) } else { none },
+        sold_at: first_day + 12h * rng.below(17),
+        lines: shop.lines(["pump-1", "gasket-1", "belt-1", "wiper-1"][rng.below(4)]),
+      })
 
-      load("receipts", store.receipts.last_items(3))
+      put_receipts(edit store, sales)
       compare_counts(store)
       earlier = store
-      store.returns.push(random_return(edit rng, earlier.receipts.last_items(3)[0]))
-      load("returns", store.returns.last_items(1))
+      put_returns(edit store, [random_return(edit rng, sales[0])])
       compare_counts(store)
+      compare_answers(store, List.filled_by(6, i => sale_now("pump-1", "civic", "c{i}")))
 
-      jobs = store.jobs()
-      for customer in 0..6 {
-        sale = sale_now("pump-1", "civic", "c{customer}")
-        expect given_reminders(sale) == store.reminders(jobs, sale)
-      }
-
-      all = Question { branch: none, from: none, to: none, limit: 10 }
-      expect given_report(all) == forgotten_report(store.purchases(), all)
       repaired = store.repairs().flat_map(group => group)
       restored += earlier.groups()
         .count(group => not earlier.is_repair(group) and group.any(each => repaired.has(each)))
@@ -162,12 +147,11 @@ test "after each change to what fits, the reminders are the model's" {
   var rng = random.new(each(1, 2))
   shop.with_catalog(() => {
     var store = new_store()
-    store.receipts = List.filled_by(20, i => {
+    put_receipts(edit store, List.filled_by(20, i => {
       kit = if i < 8 { "pump-1 belt-1 coolant-1 gasket-1 hose-1" } else { "wiper-1" }
       shop.receipt("r{i}", "c{i}", morning, kit)
-    })
+    }))
 
-    load("receipts", store.receipts)
     jobs = store.jobs()
     vehicles: List<Text?> = [none, "civic", "f150", "golf"]
     for _ in 0..80 {
@@ -191,17 +175,19 @@ test "after each change to the mutes the answers are the model's, and lifting th
   var rng = random.new(each(1, 2))
   shop.with_catalog(() => {
     var store = new_store()
+    baskets = ["pump-1", "gasket-1", "pump-1 gasket-1", "hose-1", "pump-1 hose-1"]
     for _ in 0..25 {
       for because_of in ["pump", "gasket"] { change_mute(edit rng, edit store, because_of) }
       load_more(edit rng, edit store)
       change_catalog(edit rng, edit store)
-      compare_muted_answers(store)
+      compare_answers(store, baskets.map(skus => sale_now(skus, "civic")))
     }
 
     expect store.mutes.any(each => each.muted and each.part_type is none)
-    load("mutes", Set.of(store.mutes.map(each => shop.Mute { ..each, muted: false })).keys())
-    store.mutes.clear()
-    compare_muted_answers(store)
+    lifts = Set.of(store.mutes.map(each => shop.Mute { ..each, muted: false })).keys()
+    put_mutes(edit store, lifts)
+    store.mutes.clear()  // The model now answers as a store that never had any.
+    compare_answers(store, baskets.map(skus => sale_now(skus, "civic")))
     compare_counts(store)
     compare_jobs(store)
     compare_reports(store)
@@ -216,11 +202,9 @@ test "after each change to what regulars have bought, the parts are listed as in
   shop.with_catalog(() => {
     var store = new_store()
     load_other_repairs(edit store)
-    store.receipts += List.filled_by(
-      20,
-      i => shop.receipt("p{i}", "p{i}", morning, "pump-1 gasket-1 belt-1"),
-    )
-    load("receipts", store.receipts)
+    repairs =
+      List.filled_by(20, i => shop.receipt("p{i}", "p{i}", morning, "pump-1 gasket-1 belt-1"))
+    put_receipts(edit store, repairs, repeats: store.receipts.size)
     skus = List.filled_by(30, i => "{if i % 2 == 0 { "g" } else { "G" }}{i}")
     for sku in skus {
       put_part(edit store, Part { sku, part_type: "gasket", is_universal: true })
@@ -239,10 +223,8 @@ test "after each change to what regulars have bought, the parts are listed as in
         }),
       })
 
-      store.receipts.extend(sales)
-      load("receipts", sales)
-      store.returns.push(random_return(edit rng, sales[rng.below(3)]))
-      load("returns", store.returns.last_items(2))
+      put_receipts(edit store, sales)
+      put_returns(edit store, [random_return(edit rng, sales[rng.below(3)])], repeats: 1)
       part_type = if rng.below(4) == 0 { "belt" } else { "gasket" }
       put_part(edit store, Part {
         sku: skus[rng.below(skus.size)],
@@ -284,19 +266,16 @@ test "a change that reaches over a thousand receipts gives the model's counts" {
   set_time_limit(5m)
   shop.with_catalog(() => {
     var store = new_store()
-    store.receipts = List.filled_by(1100, index => garage_receipt(index + 1))
-    for batch in store.receipts.chunks(1000) { load("receipts", batch) }
+    put_receipts(edit store, List.filled_by(1100, index => garage_receipt(index + 1)))
     put_part(edit store, Part { sku: "hose-3", part_type: "gasket" })
     compare_counts(store)
 
     // An earlier receipt moves the start of every job, and returning it moves them all back.
     earliest = garage_receipt(0)
-    store.receipts.push(earliest)
-    load("receipts", [earliest])
+    put_receipts(edit store, [earliest])
     compare_counts(store)
 
-    store.returns.push(Return { id: "r", receipt: earliest.id, lines: earliest.lines })
-    load("returns", store.returns)
+    put_returns(edit store, [Return { id: "r", receipt: earliest.id, lines: earliest.lines }])
     compare_counts(store)
     load_other_repairs(edit store)
     compare_reports(store)
@@ -311,15 +290,13 @@ test "changes anywhere in two garages' long histories give the model's jobs" {
   shop.with_catalog(() => {
     var store = new_store()
     for batch_size in [200, 1, 1, 1, 1, 1, 1, 3, 3, 3, 10, 40] {
-      for _ in 0..batch_size {
-        store.receipts.push(Receipt {
-          ..random_receipt(edit rng, store.receipts.size),
-          customer: if rng.below(4) == 0 { "small" } else { "large" },
-          sold_at: first_day + step * rng.below(steps),
-        })
-      }
+      first_id = store.receipts.size
+      put_receipts(edit store, List.filled_by(batch_size, i => Receipt {
+        ..random_receipt(edit rng, first_id + i),
+        customer: if rng.below(4) == 0 { "small" } else { "large" },
+        sold_at: first_day + step * rng.below(steps),
+      }))
 
-      load("receipts", store.receipts.last_items(batch_size))
       compare_counts(store)
       return_more(edit rng, edit store)
       compare_counts(store)
@@ -338,36 +315,27 @@ test "changes before a busy hour in quiet histories give the model's jobs" {
   var rng = random.new(each(1, 2))
   shop.with_catalog(() => {
     var store = new_store()
-    for customer in 0..40 {
+    var sales = List<Receipt>(), late = List<Receipt>()
+    for number in 0..40 {
+      customer = "c{number}"
       for i in 0..5 {
-        store.receipts.push(
-          shop.receipt(
-            "p{customer}-{i}",
-            "c{customer}",
-            new_year + 20h * (1 + rng.below(9)),
-            "pump-1",
-          )
-        )
+        sold_at = new_year + 20h * (1 + rng.below(9))
+        sales.push(shop.receipt("p{number}-{i}", customer, sold_at, "pump-1"))
       }
 
-      busy = 90h + 20h * rng.below(4)
+      busy = new_year + 90h + 20h * rng.below(4)
       for i in 0..20 {
-        sale = shop.receipt("w{customer}-{i}", "c{customer}", new_year + busy + 3m * i, "wiper-2")
-        store.receipts.push(Receipt { ..sale, vehicle: "f150" })
+        sales.push(shop.receipt("w{number}-{i}", customer, busy + 3m * i, "wiper-2", "f150"))
       }
+
+      late.push(shop.receipt("late{number}", customer, new_year, "belt-1"))
     }
 
-    load("receipts", store.receipts)
-    late = List.filled_by(
-      40,
-      customer => shop.receipt("late{customer}", "c{customer}", new_year, "belt-1"),
-    )
-    store.receipts.extend(late)
-    load("receipts", late)
+    put_receipts(edit store, sales)
+    put_receipts(edit store, late)
     compare_trips(store)
 
-    store.returns = late.map(sale => shop.give_back(sale.id, sale.id, "belt-1"))
-    load("returns", store.returns)
+    put_returns(edit store, late.map(sale => shop.give_back(sale.id, sale.id, "belt-1")))
     compare_trips(store)
   })
 }
