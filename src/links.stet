@@ -3,6 +3,7 @@ import sql
 import server/db { Tx }
 import ./access
 import ./ranking { Candidate }
+import ./ranking_spec
 
 // The evidence for each type that has sold with one of `triggers`. Most pairs are too rare to be
 // suggested, and those are left in the database.
@@ -19,7 +20,7 @@ const triggers_per_read = 100
 // it. A chain has far more pairs than links, so they're sifted a few triggers at a time.
 pub fn calls_with_comebacks(edit tx: Tx) -> List<Candidate> {
   claim if succeeds {
-    every pair in result { pair.evidence.is_linked() and not pair.is_muted }
+    every pair in result { ranking_spec.is_called_for(pair) }
   }
 
   types = tx.all<Text>("select trigger from {access.pairs()} where trigger = companion")

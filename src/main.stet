@@ -7,9 +7,9 @@
 // purchases.stet keeps what each customer bought.
 //
 // Answering: links.stet reads the counts, along with the mutes that mutes.stet saves, and
-// ranking.stet judges them. reminders.stet suggests types for what baskets.stet finds that the
-// customer has, and offers.stet lists their parts from those that fitting.stet finds to fit.
-// reports.stet shows the jobs, and what was forgotten in them.
+// ranking.stet judges them by the rules in ranking_spec.stet. reminders.stet suggests types for the
+// basket in baskets.stet, and offers.stet lists the parts of each, from those that fitting.stet
+// finds. reports.stet shows the jobs, and what was forgotten in them.
 //
 // recount.stet checks the counts in the background, and upgrade.stet relearns an earlier release's
 // history at startup.

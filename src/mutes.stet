@@ -32,7 +32,8 @@ data Change is Json { because_of: Code, part_type: Code?, muted: Bool = true }
 data Batch is Json { mutes: List<Change> }
 data Saved is Json { saved: Int }
 
-// A mute of everything is saved as its type's pair with itself.
+// `because_of` is saved as the trigger, and `part_type` as the companion. A mute of everything is
+// its type's pair with itself.
 data MuteRow is Row { trigger: Text, companion: Text }
 
 fn Change.row(self) -> MuteRow {

@@ -1,7 +1,12 @@
-// The rules that turn counts of jobs into a few reminders. The "trigger" is a part type in the
-// basket, and the "companion" is one that might be suggested because of it.
+// The rules that turn counts of jobs into a few reminders. ranking_spec.stet states them again,
+// under the same names, for the claims.
+//
+// The "trigger" is the part type that calls for another, and the "companion" is that other type.
+// Reminders and mutes show them to users as `because_of` and `part_type`. In the report, a trigger
+// that a forgotten type is put down to is its "cause", and is listed in `after`.
 import json { Json }
 import sql { Row }
+import ./ranking_spec { Cells }
 
 const max_reminders = 3
 
@@ -45,16 +50,16 @@ pub fn Evidence.score(self) -> Int {
 }
 
 // Whether the companion is at least twice as common in jobs with the trigger as in those without.
-fn Evidence.is_strong(self) -> Bool {
-  claim result == doubles(@cells())
+fn Evidence.is_twice_as_common(self) -> Bool {
+  claim result == ranking_spec.is_twice_as_common(ranking_spec.cells_of(self))
 
   @together * (@all_jobs - @trigger_jobs) >= 2 * (@companion_jobs - @together) * @trigger_jobs
 }
 
 // Whether the pair is at least four standard deviations more common than independent types would
 // be, which is a chi-squared of 16. The bar is high because a store has many thousands of pairs.
-fn Evidence.is_significant(self) -> Bool {
-  claim result == is_four_deviations_above(@cells())
+fn Evidence.is_four_deviations_above(self) -> Bool {
+  claim result == ranking_spec.is_four_deviations_above(ranking_spec.cells_of(self))
 
   excess: i128 = @together * @all_jobs - @trigger_jobs * @companion_jobs
   trigger_spread: i128 = @trigger_jobs * (@all_jobs - @trigger_jobs)
@@ -69,13 +74,13 @@ proof fn rounding_up_is_exact(n: Int, bound: Int, divisor: Int) {
   claim (n >= (bound + divisor - 1) / divisor) == (divisor * n >= bound)
 }
 
-fn Evidence.stands_out(self) -> Bool { @is_strong() and @is_significant() }
+fn Evidence.stands_out(self) -> Bool { @is_twice_as_common() and @is_four_deviations_above() }
 
 // Where most sales are of one item, any two types that sell in larger jobs stand out, even if one
 // of them goes with every repair. So a link is judged without those sales too.
 fn Evidence.with_several_types(self) -> Evidence {
   require @together > 0
-  claim result.cells() == @cells_with_several_types()
+  claim ranking_spec.cells_of(result) == ranking_spec.with_several_types(self)
 
   Evidence {
     all_jobs: @all_jobs - @all_alone,
@@ -95,54 +100,9 @@ fn Evidence.is_usual_partner(self) -> Bool {
   @companion_jobs == @together and 2 * @together > @trigger_jobs
 }
 
-// Jobs in a two-by-two table, by which of the two types they have. The claims state the link in
-// this textbook form, with numbers of their own, so that they share nothing with the code above.
-spec data Cells { both: Int, only_trigger: Int, only_companion: Int, neither: Int }
-
-spec fn Evidence.cells(self) -> Cells {
-  Cells {
-    both: @together,
-    only_trigger: @trigger_jobs - @together,
-    only_companion: @companion_jobs - @together,
-    neither: @all_jobs - @trigger_jobs - @companion_jobs + @together,
-  }
-}
-
-spec fn Evidence.cells_with_several_types(self) -> Cells {
-  all = @cells()
-  Cells {
-    both: all.both,
-    only_trigger: all.only_trigger - @trigger_alone,
-    only_companion: all.only_companion - @companion_alone,
-    neither: all.neither - (@all_alone - @trigger_alone - @companion_alone),
-  }
-}
-
-spec fn doubles(cells: Cells) -> Bool {
-  Cells { both: a, only_trigger: b, only_companion: c, neither: d } = cells
-  a * (c + d) >= 2 * c * (a + b)
-}
-
-spec fn is_four_deviations_above(cells: Cells) -> Bool {
-  Cells { both: a, only_trigger: b, only_companion: c, neither: d } = cells
-  excess = a * d - b * c
-  excess > 0
-    and (a + b + c + d) * (excess * excess) >= 4 * 4 * ((a + b) * (c + d)) * ((a + c) * (b + d))
-}
-
-pub spec fn Evidence.is_linked(self) -> Bool {
-  several = @cells_with_several_types()
-  @together >= 5
-    and doubles(@cells())
-    and is_four_deviations_above(@cells())
-    and doubles(several)
-    and (is_four_deviations_above(several)
-      or (several.only_companion == 0 and several.both > several.only_trigger))
-}
-
 // Comebacks have no say here, so that they can't make a coincidence look like a link.
-pub fn Evidence.is_beyond_chance(self) -> Bool {
-  claim result == @is_linked()
+pub fn Evidence.is_linked(self) -> Bool {
+  claim result == ranking_spec.is_linked(self)
 
   // A companion is never linked if it sells as well without the trigger, or is in most other jobs.
   claim if result { @together * @all_jobs > @companion_jobs * @trigger_jobs }
@@ -156,8 +116,8 @@ pub fn Evidence.is_beyond_chance(self) -> Bool {
       <= @all_jobs - @all_alone - (@trigger_jobs - @trigger_alone)
   }
 
-  proof doubling_rules_out_most(@cells())
-  proof doubling_rules_out_most(@cells_with_several_types())
+  proof doubling_rules_out_most(ranking_spec.cells_of(self))
+  proof doubling_rules_out_most(ranking_spec.with_several_types(self))
   if @together < min_together or not @stands_out() { return false }
   several = @with_several_types()
   several.stands_out() or several.is_usual_partner()
@@ -165,7 +125,9 @@ pub fn Evidence.is_beyond_chance(self) -> Bool {
 
 proof fn doubling_rules_out_most(cells: Cells) {
   require cells.only_trigger >= 0, cells.only_companion >= 0
-  claim if cells.both > 0 and doubles(cells) { cells.only_companion <= cells.neither }
+  claim if cells.both > 0 and ranking_spec.is_twice_as_common(cells) {
+    cells.only_companion <= cells.neither
+  }
 }
 
 // Types that only ever sell together are linked, given five such jobs and eleven others.
@@ -173,7 +135,7 @@ pub proof fn a_kit_is_linked(kit: Evidence) {
   require kit.trigger_jobs == kit.together and kit.companion_jobs == kit.together
   require 5 <= kit.together <= kit.all_jobs - 11
 
-  claim kit.is_linked()
+  claim ranking_spec.is_linked(kit)
 
   spec excess = kit.together * (kit.all_jobs - kit.together)
   mul_monotonic(16, kit.all_jobs, excess * excess)
@@ -192,34 +154,18 @@ pub data Candidate is Row { trigger: Text, companion: Text, evidence: Evidence, 
 
 // Whether the trigger calls for the companion. The score has no say in that.
 pub fn Candidate.is_called_for(self) -> Bool {
-  claim result == (@evidence.is_linked() and not @is_muted)
+  claim result == ranking_spec.is_called_for(self)
 
-  not @is_muted and @evidence.is_beyond_chance()
+  not @is_muted and @evidence.is_linked()
 }
 
-spec fn Candidate.qualifies(self, basket: Set<Text>, fitting: Set<Text>) -> Bool {
-  fitting.has(@companion)
-    and not basket.has(@companion)
-    and @evidence.is_linked()
-    and not @is_muted
-    and @evidence.score() >= 100
-}
-
-fn Candidate.is_eligible(self, basket: Set<Text>, fitting: Set<Text>) -> Bool {
-  claim result == @qualifies(basket, fitting)
+fn Candidate.qualifies(self, basket: Set<Text>, fitting: Set<Text>) -> Bool {
+  claim result == ranking_spec.qualifies(self, basket, fitting)
 
   fitting.has(@companion)
     and not basket.has(@companion)
     and @is_called_for()
     and @evidence.score() >= min_score
-}
-
-// The order of reminders is by score, then by comebacks, and then by the type's code.
-spec fn Candidate.outranks(self, other: Candidate) -> Bool {
-  (ours, theirs) = (@evidence, other.evidence)
-  if ours.score() != theirs.score() { return ours.score() > theirs.score() }
-  if ours.came_back != theirs.came_back { return ours.came_back > theirs.came_back }
-  @companion < other.companion
 }
 
 // Picks the reminders, best first. `basket` has the types being bought, and `fitting` has the types
@@ -231,7 +177,7 @@ pub fn choose(candidates: [Candidate], basket: Set<Text>, fitting: Set<Text>) ->
   }
 
   claim every chosen in result {
-    candidates.has(chosen) and chosen.evidence.is_beyond_chance() and not chosen.is_muted
+    candidates.has(chosen) and ranking_spec.is_linked(chosen.evidence) and not chosen.is_muted
   }
 
   claim every chosen in result { chosen.evidence.score() >= 100 }
@@ -239,9 +185,10 @@ pub fn choose(candidates: [Candidate], basket: Set<Text>, fitting: Set<Text>) ->
     every j in 0..i { result[i].companion != result[j].companion }
   }
 
-  // An eligible type is only left out for three that score at least as well.
+  // A type that qualifies is only left out for three that score at least as well.
   claim every candidate in candidates {
-    if candidate.qualifies(basket, fitting) and not has_type(result, candidate.companion) {
+    if ranking_spec.qualifies(candidate, basket, fitting)
+        and not has_type(result, candidate.companion) {
       result.size == 3
         and every chosen in result { chosen.evidence.score() >= candidate.evidence.score() }
     }
@@ -249,40 +196,34 @@ pub fn choose(candidates: [Candidate], basket: Set<Text>, fitting: Set<Text>) ->
 
   // They're in order, and each is the best candidate whose type doesn't have an earlier place.
   claim every i in 0..result.size {
-    every j in 0..i { result[j].outranks(result[i]) }
+    every j in 0..i { ranking_spec.outranks(result[j], result[i]) }
   }
 
   claim every candidate in candidates {
-    if candidate.qualifies(basket, fitting) { is_never_passed_over(candidate, result) }
+    if ranking_spec.qualifies(candidate, basket, fitting) {
+      ranking_spec.is_never_passed_over(candidate, result)
+    }
   }
 
-  eligible = candidates.filter(candidate => candidate.is_eligible(basket, fitting))
+  qualified = candidates.filter(candidate => candidate.qualifies(basket, fitting))
   var picked = List<Candidate>()
   while picked.size < max_reminders {
-    invariant every candidate in eligible {
+    invariant every candidate in qualified {
       has_type(picked, candidate.companion)
         or every chosen in picked { chosen.evidence.score() >= candidate.evidence.score() }
     }
 
-    invariant every candidate in eligible { is_never_passed_over(candidate, picked) }
-    invariant every chosen in picked { eligible.has(chosen) }
+    invariant every candidate in qualified { ranking_spec.is_never_passed_over(candidate, picked) }
+    invariant every chosen in picked { qualified.has(chosen) }
     invariant every i in 0..picked.size {
-      every j in 0..i { picked[j].outranks(picked[i]) }
+      every j in 0..i { ranking_spec.outranks(picked[j], picked[i]) }
     }
 
-    left = eligible.filter(candidate => not has_type(picked, candidate.companion))
+    left = qualified.filter(candidate => not has_type(picked, candidate.companion))
     picked.push(best_of(left) else break)
   }
 
   picked
-}
-
-spec fn is_never_passed_over(candidate: Candidate, picked: [Candidate]) -> Bool {
-  every i in 0..picked.size {
-    if candidate.outranks(picked[i]) {
-      any j in 0..i { picked[j].companion == candidate.companion }
-    }
-  }
 }
 
 // Of two types that the basket's calls for, and sells with equally often, the one with more
@@ -295,7 +236,7 @@ pub proof fn comebacks_rank_first(
   usual: Candidate,
   forgotten: Candidate,
 ) {
-  require candidates.has(forgotten), forgotten.evidence.is_linked(), not forgotten.is_muted
+  require candidates.has(forgotten), ranking_spec.is_called_for(forgotten)
   require fitting.has(forgotten.companion), not basket.has(forgotten.companion)
   require forgotten.evidence.trigger_jobs == usual.evidence.trigger_jobs
   require forgotten.evidence.together == usual.evidence.together
@@ -325,7 +266,7 @@ fn best_of(candidates: [Candidate]) -> Candidate? {
   }
 
   claim if result is some(best) {
-    every other in candidates { not other.outranks(best) }
+    every other in candidates { not ranking_spec.outranks(other, best) }
   }
 
   candidates.min_by(

@@ -91,21 +91,21 @@ fn always_together(together: Count, all_jobs: Count) -> Evidence {
 }
 
 test "a few jobs prove nothing, and nor do jobs that are all alike" {
-  expect not always_together(4, 1000).is_beyond_chance()
-  expect not always_together(5, 15).is_beyond_chance()
-  expect always_together(5, 16).is_beyond_chance()
-  expect not always_together(1000, 1000).is_beyond_chance()
+  expect not always_together(4, 1000).is_linked()
+  expect not always_together(5, 15).is_linked()
+  expect always_together(5, 16).is_linked()
+  expect not always_together(1000, 1000).is_linked()
 }
 
 test "with no other repair to compare with, a part has to be in most of the repair's jobs" {
   gasket = Evidence { ..always_together(10, 120), all_alone: 100, trigger_jobs: 20 }
-  expect not gasket.is_beyond_chance()
-  expect Evidence { ..gasket, together: 11, companion_jobs: 11 }.is_beyond_chance()
-  expect Evidence { ..gasket, all_alone: 70 }.is_beyond_chance()
+  expect not gasket.is_linked()
+  expect Evidence { ..gasket, together: 11, companion_jobs: 11 }.is_linked()
+  expect Evidence { ..gasket, all_alone: 70 }.is_linked()
 }
 
 test "the largest counts don't overflow" {
-  expect always_together(1 << 30, (1 << 31) - 1).is_beyond_chance()
+  expect always_together(1 << 30, (1 << 31) - 1).is_linked()
 }
 
 // Ten repairs, from common to rare, have two types each. Towels are added without regard to which.
@@ -142,7 +142,7 @@ test "only a repair's own parts are linked, however common towels and one-item s
       for companion in sold.filter(other => other != trigger) {
         evidence = evidence_in(repairs, alone, trigger, companion)
         is_one_kit = trigger.cut(' ').1 == companion.cut(' ').1
-        expect evidence.is_beyond_chance() == (is_one_kit and evidence.together >= 5)
+        expect evidence.is_linked() == (is_one_kit and evidence.together >= 5)
       }
     }
   }

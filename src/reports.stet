@@ -11,6 +11,7 @@ import ./inputs { Code }
 import ./job_rows { JobRow }
 import ./links
 import ./ranking { Candidate }
+import ./ranking_spec
 
 // A chain's report can have hundreds of thousands of parts, each with its causes. The priority
 // keeps those that are waiting from taking all the room for long requests, which loads need too.
@@ -78,7 +79,7 @@ Elsewhere is Row {
   jobs as "jobs_elsewhere"
 }
 
-// A type that a forgotten one was put down to, in `forgotten` jobs.
+// A trigger that a forgotten type was put down to, in `forgotten` jobs.
 data Cause is Json { part_type: Text, name: Text, forgotten: Int, receipts: List<Text> }
 
 // Of the branch's `jobs` with this type, it was forgotten in `forgotten`.
@@ -127,7 +128,7 @@ fn explained_rows(edit tx: Tx, query: ForgottenQuery) -> List<ForgottenRow> {
           any pair in read_pairs {
             pair.trigger == cause.part_type
               and pair.companion == row.part.part_type
-              and pair.evidence.is_linked()
+              and ranking_spec.is_linked(pair.evidence)
               and not pair.is_muted
           }
         }
