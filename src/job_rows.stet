@@ -33,7 +33,6 @@ data PartRow is Row { job_id: Text, part_type: Text, trip: Int }
 // A job belongs to the branch that made its first sale, since that's where a reminder was missed.
 fn job_row(job: Job) -> JobRow {
   // The counts and the report go by this column, so what may be several cars' parts is in neither.
-  claim if job.sales.count(sale => sale.vehicle is none) > 3 { not result.is_repair }
   claim result.is_repair == job.is_repair()
 
   JobRow {

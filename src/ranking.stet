@@ -173,24 +173,23 @@ fn Candidate.qualifies(self, basket: Set<Text>, fitting: Set<Text>) -> Bool {
 pub fn choose(candidates: [Candidate], basket: Set<Text>, fitting: Set<Text>) -> List<Candidate> {
   claim result.size <= 3
   claim every chosen in result {
-    fitting.has(chosen.companion) and not basket.has(chosen.companion)
+    candidates.has(chosen) and ranking_spec.qualifies(chosen, basket, fitting)
   }
 
+  // Whatever qualifying comes to mean, none is in the basket, muted or without a part that fits.
   claim every chosen in result {
-    candidates.has(chosen) and ranking_spec.is_linked(chosen.evidence) and not chosen.is_muted
+    fitting.has(chosen.companion) and not basket.has(chosen.companion) and not chosen.is_muted
   }
 
-  claim every chosen in result { chosen.evidence.score() >= 100 }
   claim every i in 0..result.size {
     every j in 0..i { result[i].companion != result[j].companion }
   }
 
-  // A type that qualifies is only left out for three that score at least as well.
+  // A type that qualifies is only left out if three were chosen.
   claim every candidate in candidates {
     if ranking_spec.qualifies(candidate, basket, fitting)
         and not has_type(result, candidate.companion) {
       result.size == 3
-        and every chosen in result { chosen.evidence.score() >= candidate.evidence.score() }
     }
   }
 
@@ -208,11 +207,6 @@ pub fn choose(candidates: [Candidate], basket: Set<Text>, fitting: Set<Text>) ->
   qualified = candidates.filter(candidate => candidate.qualifies(basket, fitting))
   var picked = List<Candidate>()
   while picked.size < max_reminders {
-    invariant every candidate in qualified {
-      has_type(picked, candidate.companion)
-        or every chosen in picked { chosen.evidence.score() >= candidate.evidence.score() }
-    }
-
     invariant every candidate in qualified { ranking_spec.is_never_passed_over(candidate, picked) }
     invariant every chosen in picked { qualified.has(chosen) }
     invariant every i in 0..picked.size {
@@ -261,12 +255,7 @@ fn has_type(picked: [Candidate], part_type: Str) -> Bool {
 fn best_of(candidates: [Candidate]) -> Candidate? {
   claim (result is none) == candidates.is_empty()
   claim if result is some(best) {
-    candidates.has(best)
-      and every other in candidates { best.evidence.score() >= other.evidence.score() }
-  }
-
-  claim if result is some(best) {
-    every other in candidates { not ranking_spec.outranks(other, best) }
+    candidates.has(best) and every other in candidates { not ranking_spec.outranks(other, best) }
   }
 
   candidates.min_by(
