@@ -25,7 +25,7 @@ with shop.server():
     with timed(f"{len(sales):,} receipts of {GARAGES} garages"):
         load("receipts", sales)
     with timed("returning the first 1,000"):
-        load("returns", [{"id": each["id"], "receipt": each["id"], "lines": each["lines"]} for each in sales[:1000]])
+        shop.give_back(sales[:1000])
     with timed("1,000 receipts that are three years late"):
         load("receipts", [{**each, "id": "late-" + each["id"]} for each in sales[:1000]])
     with timed("the report for all of that"):

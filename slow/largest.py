@@ -48,9 +48,9 @@ def busy_account():
             given = shop.call(f"/reminders?sku=main{kit}.0&vehicle=v0&customer=garage")["reminders"]
             assert ["last_bought" in each["parts"][0] for each in given] == [True] * 3, given
     with timed("returning their first"):
-        load("returns", [{"id": "g0", "receipt": "g0", "lines": sales[0]["lines"]}])
+        shop.give_back(sales[:1])
     with timed("returning 1,000 from all over their history"):
-        load("returns", [{"id": each["id"], "receipt": each["id"], "lines": each["lines"]} for each in sales[1::100]])
+        shop.give_back(sales[1::100])
     with timed("retyping ten parts, which are on 14,000 of their receipts"):
         load("parts", [{"sku": sku, "part_type": "towel", "name": "moved"} for sku in skus[190:200]])
 
@@ -61,7 +61,7 @@ def busy_day():
     with timed("6,000 receipts of one customer on one day"):
         load("receipts", sales)
     with timed("returning half of those"):
-        load("returns", [{"id": each["id"], "receipt": each["id"], "lines": each["lines"]} for each in sales[::2]])
+        shop.give_back(sales[::2])
     with timed("one receipt that replaces them all"):
         load("receipts", [receipt("swap", 1000, skus[:1], customer="fleet")])
     assert all(part["trip"] == 1 for part in shop.call("/job?receipt=swap")["parts"])
@@ -91,11 +91,12 @@ def widest_requests():
         for each in loads:
             each.result()
     with timed("returning all of those"):
-        load("returns", [{"id": each["id"], "receipt": each["id"], "lines": each["lines"]} for each in wide])
-    with timed("1 MiB of receipts with 1,000 lines, in one job"):
+        shop.give_back(wide)
+    with timed("1 MiB of stock orders with 1,000 lines, each a job by itself"):
         load("receipts", [receipt(f"s{n}", n, rng.sample(skus, 1000), customer="stock") for n in range(29)])
-    with timed("showing that job"):
-        assert not shop.call("/job?receipt=s0")["is_repair"]
+    with timed("showing one of those jobs"):
+        job = shop.call("/job?receipt=s0")
+        assert job["receipts"] == ["s0"] and not job["is_repair"]
     with timed("a basket of 1,000 parts"):
         assert len(shop.suggested(skus[::2], vehicle="v0")) == 3
     with timed("1 MiB of part types"):

@@ -10,14 +10,13 @@ import shop
 os.environ["STET_MEMORY"] = "256M"  # It then has room for 768.
 REPORTS = 900
 REQUEST = f"GET /forgotten HTTP/1.1\r\nhost: localhost\r\nauthorization: Bearer {shop.TOKEN}\r\n\r\n".encode()
-psql = ["psql", os.environ["DATABASE_URL"], "-XAtq"]
 
 with shop.server():
     shop.load_catalog(1)
     shop.load("receipts", [shop.receipt("first", 0, ["main0.0"])])
 
     # Reports read the mutes and receipts don't, so no report can finish until this session ends.
-    with subprocess.Popen(psql, stdin=subprocess.PIPE, stdout=subprocess.PIPE, text=True) as session:
+    with subprocess.Popen(shop.psql(), stdin=subprocess.PIPE, stdout=subprocess.PIPE, text=True) as session:
         print("begin; lock table mute; select 'locked';", file=session.stdin, flush=True)
         assert session.stdout.readline() == "locked\n"
         managers = [socket.create_connection(("127.0.0.1", shop.PORT)) for _ in range(REPORTS)]

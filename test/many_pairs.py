@@ -18,5 +18,5 @@ wide = [receipt(f"w{n}", n, rng.sample(skus, 50)) for n in range(220)]
 with shop.server():
     shop.load_catalog(KITS)
     load("receipts", wide)
-    load("returns", [{"id": each["id"], "receipt": each["id"], "lines": each["lines"][:1]} for each in wide])
+    shop.give_back(wide, line_count=1)
     shop.check_counts()

@@ -3,23 +3,11 @@
 
 It counts the rows that the database reads, since a time would depend on the machine.
 """
-import os
-import subprocess
-import time
-
 import shop
 from shop import load, receipt
 
 RECEIPTS = 10_000
 ASKS = 200
-
-
-def rows_read():
-    time.sleep(1)  # A connection reports its statistics as it ends.
-    query = """select (select sum(seq_tup_read) from pg_stat_user_tables)
-        + (select sum(idx_tup_read) from pg_stat_user_indexes)"""
-    return int(subprocess.check_output(["psql", os.environ["DATABASE_URL"], "-XAtc", query]))
-
 
 with shop.server():
     shop.load_catalog(2)
@@ -27,7 +15,7 @@ with shop.server():
     bought = [["seal0.0"]] + [["main1.0", "seal1.0"]] * RECEIPTS
     load("receipts", [receipt(f"g{n}", n * 120, skus, customer="garage", vehicle="v0") for n, skus in enumerate(bought)])
 
-before = rows_read()
+before = sum(shop.rows_read())
 with shop.server():
     for _ in range(ASKS):
         reminders = shop.call("/reminders?sku=main0.0&vehicle=v0&customer=garage")["reminders"]
@@ -35,5 +23,5 @@ with shop.server():
         assert dates == {"seal0": "2024-01-01", "fluid0": None}, dates
 
 # This includes a share of the recount at startup.
-per_reminder = (rows_read() - before) // ASKS
+per_reminder = (sum(shop.rows_read()) - before) // ASKS
 assert per_reminder < RECEIPTS / 2, f"{per_reminder:,} rows were read for each reminder"

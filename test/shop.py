@@ -1,4 +1,12 @@
-"""Starts the built server and makes up a store for it. The scripts in test/ and slow/ share this."""
+"""Starts the built server and makes up stores for it. The scripts in test/ and slow/ share this.
+
+There are two stores, with the same catalog and the same kind of repairs:
+- In the plain one, from `load_catalog` and `repair`, five branches sell parts that each fit one vehicle. A script
+  loads its receipts itself, so it can shuffle them, time them or send them from several tills.
+- The chain, from `load_chain`, is for two strains that the plain one can't give. It has forty branches, so that
+  forty managers each have a report, and its towels are all one part, so that one SKU is on a third of its receipts.
+"""
+import collections
 import contextlib
 import datetime
 import json
@@ -56,6 +64,21 @@ def check_counts():
     assert "recount: the saved counts are right" in log.read_text(), log.read_text()
 
 
+def psql(*arguments):
+    return ["psql", os.environ["DATABASE_URL"], "-XAtq", *arguments]
+
+
+RowsRead = collections.namedtuple("RowsRead", "by_scan by_index")
+
+
+def rows_read():
+    """How many rows the database has read so far. Stop the server first."""
+    time.sleep(1)  # A connection reports its statistics as it ends.
+    query = """select (select sum(seq_tup_read) from pg_stat_user_tables),
+        (select sum(idx_tup_read) from pg_stat_user_indexes)"""
+    return RowsRead(*map(int, subprocess.check_output(psql("-c", query)).split(b"|")))
+
+
 @contextlib.contextmanager
 def timed(what):
     start = time.monotonic()
@@ -75,6 +98,11 @@ def lines(skus):
 def receipt(id, minutes, skus, branch="north", **fields):
     sold_at = datetime.datetime(2024, 1, 1) + datetime.timedelta(minutes=minutes)
     return {"id": id, "branch": branch, "sold_at": sold_at.isoformat() + "Z", "lines": lines(skus), **fields}
+
+
+def give_back(receipts, line_count=None):
+    """Returns each receipt in full, or just that many of its lines. A return has its receipt's id."""
+    load("returns", [{"id": each["id"], "receipt": each["id"], "lines": each["lines"][:line_count]} for each in receipts])
 
 
 def suggested(skus, **query):
