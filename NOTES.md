@@ -24,16 +24,27 @@
 ## Other rules
 
 ### Jobs
+- A receipt joins its customer's first open job for the same vehicle. If just one of the two names a vehicle,
+  they're matched only when the customer has no other open job.
+- A fully returned receipt's replacement is the same customer's first receipt, by time and then id, that's dated at
+  the same time or up to 72 hours later, names the same vehicle or like it names none, and kept a part of one of its
+  types. With no replacement, it counts for nothing.
+- An exchange adds no type to its replacement's job, and doesn't move that job's start or branch.
+- A receipt has one replacement, even if its parts were replaced in two jobs. If that's a stock order, no repair's
+  trips change. One receipt can be the replacement for several.
 - A receipt that's returned in part still gives the returned type its trip, as when the wrong gasket is bought
   with the pump.
-- One receipt can be the replacement for several.
 - A return or a part's new type can change whether a receipt is a stock order, and its jobs follow.
 - A job counts toward the branch and the date of its first receipt, wherever the customer came back to.
 
 ### Reminders
 - A reminder goes by the receipts that are dated up to now, both for what the customer has already bought and for
   whether their open job is a repair. The basket isn't counted as one of those receipts.
+- A tie between reminders goes to the one with more comebacks, and then by the type's code.
 - With no vehicle, or one that has no fitments, only universal parts fit.
+- A purchase counts for `last_bought` if its receipt itself names that customer and that vehicle, isn't dated ahead of
+  the server's clock, and at least one unit was kept. It may be of any age, from any branch, or on a stock order.
+  The latest wins, and a tie goes to the first SKU by bytes.
 - A receipt from before the year 0000 in UTC has a `last_bought` of 0000-01-01.
 - Anything that's bought on a repair's later trip counts in `came_back`, such as wipers the day after a pump,
   even if nothing calls for it.
@@ -46,9 +57,16 @@
 - A manager sees every branch, and what's learned is shared by all of them.
 - "Bought earlier, and kept" in rule 11 is about types. If someone buys a pump, comes back for a gasket and then
   swaps the pump, the gasket is still forgotten.
+- A forgotten type counts once in a repair. Of the earlier types that call for it, it's put down to the one that
+  shares most jobs with it, and then the first by code.
+- In `excess`, what the branch would have forgotten is rounded up. The result may be negative, and is 0 if the other
+  branches have no such jobs. `order=excess` ranks by it before `limit` applies.
 - The report leaves out types and branches with nothing forgotten, and its ties go by the type's code.
   Branches and parts are in the database's order for text. Causes, their receipts and mutes go by bytes.
+- A report can be asked for any dates from the year 0000 to 9999.
 - A report may take five minutes including its wait. After that it gets 503 or 504.
+- A mute of everything is set and lifted apart from the mutes of single pairs, and lifting a pair makes no exception
+  to it.
 - A mute's `part_type` of null is the same as none, so it mutes everything.
 - Setting and lifting one mute in the same batch gets 400, and lifting a mute of an unknown type gets 422.
 
@@ -61,6 +79,6 @@
   up to 200 characters. A NUL in a code, an id or a name gets 400.
 - A receipt or a basket has up to 1,000 lines, and a line up to a million units. A basket also has to fit in
   32 KB of headers, or gets 414.
-- Loads and batches of mutes take turns, and one may take ten minutes including its wait. Reminders and reports
-  don't wait for them.
+- Loads take turns, and one may take ten minutes including its wait. Reminders and reports don't wait for them.
+  A batch of mutes is a load, with the same limits.
 - A write whose token is replaced while it waits gets 401. One that has already begun is finished.
