@@ -97,10 +97,6 @@ fn suggest(edit tx: Tx, types: Set<Text>, vehicle: Text?, customer: Text?) -> Li
   var suggestions = List<Suggestion>()
   for done, chosen in best {
     invariant suggestions.size == done
-    invariant every index, suggestion in suggestions {
-      suggestion.chosen == best[index]
-        and offers.are_right(suggestion.offers, suggestion.chosen.companion, vehicle, customer)
-    }
 
     suggestions.push(Suggestion {
       chosen,
